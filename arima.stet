@@ -1,0 +1,3 @@
+// Identifies and fits ARIMA models.
+
+pub module
