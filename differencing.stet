@@ -1,0 +1,94 @@
+// Differences a series until it's steady, and carries its future changes back to its own scale.
+import ./problem { Problem }
+import ./stats/drift { DriftTest, test_for_drift }
+import ./stats/standard { largest_magnitude }
+
+// The smallest model has a constant and a variance, and AICc needs two values more than that.
+pub const fewest_values = 4
+
+// A series after `d` passes of differencing.
+pub type Differenced {
+  pub readonly values: List<F64>,
+  // The last value of what went into each pass.
+  pub readonly ends: List<F64>,
+  // How far rounding alone could have put two of the values apart.
+  rounding: F64,
+} where values.size >= fewest_values
+
+pub fn Differenced.new(series: [F64]) -> Differenced fails Problem {
+  claim fails == (series.size < fewest_values or series.any(value => not value.is_finite()))
+  claim if succeeds { result.d() == 0 }
+
+  if series.find_where(value => not value.is_finite()) is some(at) { fail :not_finite(at) }
+  if series.size < fewest_values { fail :too_short(fewest_values) }
+
+  // This allows for two roundings of each value, as in `start + step * time`.
+  rounding = 2.0 * F64.epsilon() * largest_magnitude(series)
+  Differenced { values: series, ends: [], rounding }
+}
+
+pub fn Differenced.d(self) -> Size { @ends.size }
+
+fn Differenced.once_more(take self) -> Differenced fails Problem {
+  require @values.size > fewest_values
+
+  claim if succeeds { result.d() == (old self).d() + 1 }
+
+  values = List.filled_by(@values.size - 1, at => @values[at + 1] - @values[at])
+  if values.any(value => not value.is_finite()) { fail :overflow }
+  Differenced { values, ends: @ends + [@values[@values.size - 1]], rounding: 2.0 * @rounding }
+}
+
+// Whether the values are all the same, apart from rounding, as the steps of 0.1, 0.2, 0.3 are.
+pub fn Differenced.is_constant(self) -> Bool {
+  @values.all(value => value.is_near(@values[0], @rounding))
+}
+
+// Returns the differenced series, and the test that was made before each pass and after the last.
+pub fn make_steady(series: [F64], max_d: Size) -> (Differenced, List<DriftTest>) fails Problem {
+  claim if succeeds { result.0.d() <= max_d and result.1.size == result.0.d() + 1 }
+
+  // It never differences a series that tested as steady, and stops early only for want of values.
+  claim if succeeds {
+    every pass in 0..result.0.d() { not result.1[pass].is_steady }
+  }
+
+  claim if succeeds and not result.1[result.0.d()].is_steady {
+    result.0.d() == max_d or result.0.values.size == fewest_values
+  }
+
+  var differenced = Differenced(series), tests = List<DriftTest>()
+  loop {
+    invariant tests.size == differenced.d() <= max_d and tests.all(each => not each.is_steady)
+    decreases differenced.values.size
+
+    outcome = if differenced.is_constant() {
+      DriftTest { statistic: 0.0, is_steady: true }
+    } else {
+      test_for_drift(differenced.values)
+    }
+
+    tests.push(outcome)
+    if outcome.is_steady or differenced.d() == max_d or differenced.values.size == fewest_values {
+      return (differenced, tests)
+    }
+
+    differenced = differenced.once_more()
+  }
+}
+
+// Turns future values of a differenced series into those of the original, given its `ends`.
+pub fn undo(ends: [F64], future: [F64]) -> List<F64> {
+  claim result.size == future.size
+
+  var values = copy future
+  for _, end in reverse ends {
+    var level = end
+    for edit value in values {
+      level += value
+      value = level
+    }
+  }
+
+  values
+}

@@ -1,0 +1,48 @@
+import ./samples { noise, summed }
+
+fn passes(series: [F64], max_d: Size = 5) -> Size { make_steady(series, max_d).0.d() }
+
+test "a series is differenced as often as it was summed" {
+  steady = noise(seed: 1, size: 300)
+  expect passes(steady) == 0
+  expect passes(summed(steady)) == 1
+  expect passes(summed(summed(steady))) == 2
+}
+
+test "the limit stops it, and the last test says that the series still drifts" {
+  (differenced, tests) = make_steady(summed(summed(noise(seed: 1, size: 300))), max_d: 1)
+  expect differenced.d() == 1 and tests.map(each => each.is_steady) == [false, false]
+}
+
+test "rounding isn't mistaken for drift or noise" {
+  (start, step) = (each(0.0, -7.7, 1000.3), each(0.1, 0.33, -1.3))
+  (line, _) = make_steady(List.filled_by(200, at => start + step * F64(at)), max_d: 5)
+  expect line.d() == 1 and line.is_constant()
+
+  (parabola, _) = make_steady(List.filled_by(200, at => F64(at * at) / 7.0), max_d: 5)
+  expect parabola.d() == 2 and parabola.is_constant()
+}
+
+test "small changes on a high level aren't mistaken for rounding" {
+  expect not Differenced([1e15, 1e15 + 1.0, 1e15, 1e15]).is_constant()
+}
+
+test "a series that can't be used is refused" {
+  expect passes([1.0, 2.0, 3.0]) fails :too_short(4)
+  expect passes([1.0, each(F64.nan(), F64.infinity()), 3.0, 4.0]) fails :not_finite(1)
+  expect Differenced([1e308, -1e308, 0.0, 0.0, 0.0]).once_more() fails :overflow
+}
+
+fn differenced_times(series: [F64], times: Size) -> Differenced {
+  var differenced = Differenced(series)
+  for _ in 0..times { differenced = differenced.once_more() }
+  differenced
+}
+
+test "whole numbers that are held in floats come back exactly" (past: [i32; 8], later: List<i32>) {
+  series = (past.map(value => F64(value))) + later.map(value => F64(value))
+  for d in 0..=4 {
+    future = differenced_times(series, d).values.last_items(later.size)
+    expect undo(differenced_times(series[..8], d).ends, future) == series[8..]
+  }
+}
