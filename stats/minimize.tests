@@ -1,0 +1,25 @@
+fn rosenbrock(at: [F64]) -> F64 {
+  100.0 * (at[1] - at[0] * at[0]).powi(2) + (1.0 - at[0]).powi(2)
+}
+
+test "it follows a curved valley to its end" {
+  found = minimize([-1.2, 1.0], at => rosenbrock(at)) else panic("it didn't converge")
+  expect found.position.all(coordinate => coordinate.is_near(1.0, 1e-4))
+}
+
+test "it steps back from where the cost is undefined" {
+  found = minimize([0.3], at => 10.0 * at[0] - at[0].ln()) else panic("it didn't converge")
+  expect found.position[0].is_near(0.1, 1e-5)
+}
+
+test "it gets off a gentle hilltop" {
+  found = minimize([0.1], at => 0.001 * at[0].cos()) else panic("it didn't converge")
+  expect found.position[0].is_near(math.pi, 1e-2)
+}
+
+test "it says when there's no minimum" {
+  expect minimize([0.0], at => at[0]) is none
+  expect minimize([0.0], _ => F64.nan()) is none
+}
+
+expect minimize([], _ => 7.0) == Point { position: [], cost: 7.0 }
