@@ -1,7 +1,7 @@
 // Differences a series until it's steady, and carries its future changes back to its own scale.
 import ./problem { Problem }
 import ./stats/drift { DriftTest, test_for_drift }
-import ./stats/standard { largest_magnitude }
+import ./stats/standard { Standard, largest_magnitude, standardize }
 
 // The smallest model has a constant and a variance, and AICc needs two values more than that.
 pub const fewest_values = 4
@@ -42,6 +42,24 @@ fn Differenced.once_more(take self) -> Differenced fails Problem {
 // Whether the values are all the same, apart from rounding, as the steps of 0.1, 0.2, 0.3 are.
 pub fn Differenced.is_constant(self) -> Bool {
   @values.all(value => value.is_near(@values[0], @rounding))
+}
+
+// Returns the values in standard units, with no deviations if rounding explains them all.
+pub fn Differenced.standardized(self) -> Standard {
+  var standard = standardize(@values)
+  if @is_constant() { standard.deviations.fill(0.0) }
+  standard
+}
+
+// Differences a series `d` times, whether or not it drifts.
+pub fn difference(series: [F64], d: Size) -> Differenced fails Problem {
+  require series.size >= d + fewest_values
+
+  claim if succeeds { result.d() == d }
+
+  var differenced = Differenced(series)
+  for _ in 0..d { differenced = differenced.once_more() }
+  differenced
 }
 
 // Returns the differenced series, and the test that was made before each pass and after the last.

@@ -33,16 +33,10 @@ test "a series that can't be used is refused" {
   expect Differenced([1e308, -1e308, 0.0, 0.0, 0.0]).once_more() fails :overflow
 }
 
-fn differenced_times(series: [F64], times: Size) -> Differenced {
-  var differenced = Differenced(series)
-  for _ in 0..times { differenced = differenced.once_more() }
-  differenced
-}
-
 test "whole numbers that are held in floats come back exactly" (past: [i32; 8], later: List<i32>) {
   series = (past.map(value => F64(value))) + later.map(value => F64(value))
   for d in 0..=4 {
-    future = differenced_times(series, d).values.last_items(later.size)
-    expect undo(differenced_times(series[..8], d).ends, future) == series[8..]
+    future = difference(series, d).values.last_items(later.size)
+    expect undo(difference(series[..8], d).ends, future) == series[8..]
   }
 }

@@ -15,3 +15,40 @@ pub fn summed(changes: [F64]) -> List<F64> {
 
   totals
 }
+
+// An ARMA process with a mean of 0, after it has had time to forget how it started.
+pub fn arma(seed: Int, size: Size, ar: [F64], ma: [F64]) -> List<F64> {
+  shocks = noise(seed, size + 200)
+  var values = List<F64>()
+  for at, shock in shocks {
+    var value = shock
+    for lag in 1..=min(ar.size, at) { value += ar[lag - 1] * values[at - lag] }
+    for lag in 1..=min(ma.size, at) { value += ma[lag - 1] * shocks[at - lag] }
+    values.push(value)
+  }
+
+  values[200..]
+}
+
+pub fn all_near(found: [F64], expected: [F64], tolerance: F64) -> Bool {
+  found.size == expected.size
+    and List
+      .filled_by(found.size, at => found[at] - expected[at])
+      .all(gap => gap.abs() <= tolerance)
+}
+
+// Luteinizing hormone in blood samples, from Diggle (1990). R calls it lh.
+pub const hormone: List<F64> = [
+  2.4, 2.4, 2.4, 2.2, 2.1, 1.5, 2.3, 2.3, 2.5, 2.0, 1.9, 1.7, 2.2, 1.8, 3.2, 3.2,
+  2.7, 2.2, 2.2, 1.9, 1.9, 1.8, 2.7, 3.0, 2.3, 2.0, 2.0, 2.9, 2.9, 2.7, 2.7, 2.3,
+  2.6, 2.4, 1.8, 1.7, 1.5, 1.4, 2.1, 3.3, 3.5, 3.5, 3.1, 2.6, 2.1, 3.4, 3.0, 2.9,
+]
+
+// Users connected to a server each minute, from Durbin and Koopman (2001). R calls it WWWusage.
+pub const users: List<F64> = [
+  88, 84, 85, 85, 84, 85, 83, 85, 88, 89, 91, 99, 104, 112, 126, 138, 146, 151, 150, 148, 147, 149,
+  143, 132, 131, 139, 147, 150, 148, 145, 140, 134, 131, 131, 129, 126, 126, 132, 137, 140, 142,
+  150, 159, 167, 170, 171, 172, 172, 174, 175, 172, 172, 174, 174, 169, 165, 156, 142, 131, 121,
+  112, 104, 102, 99, 99, 95, 88, 84, 84, 87, 89, 88, 85, 86, 89, 91, 91, 94, 101, 110, 121, 135,
+  145, 149, 156, 165, 171, 175, 177, 182, 193, 204, 208, 210, 215, 222, 228, 226, 222, 220,
+]

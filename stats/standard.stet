@@ -19,10 +19,12 @@ pub fn standardize(values: [F64]) -> Standard {
   Standard { unit, center: first + shift, deviations: offsets.map(offset => offset - shift) }
 }
 
+pub fn Standard.is_constant(self) -> Bool { @deviations.all(deviation => deviation == 0.0) }
+
 pub fn largest_magnitude(values: [F64]) -> F64 {
   var largest = 0.0
   for value in values { largest = max(largest, value.abs()) }
   largest
 }
 
-pub fn mean(values: [F64]) -> F64 { math.sum(values) / F64(values.size) }
+fn mean(values: [F64]) -> F64 { math.sum(values) / F64(values.size) }

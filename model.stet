@@ -1,0 +1,80 @@
+// A fitted ARIMA model. Only this module can make one.
+import ./arma/estimate { estimate }
+import ./arma/filter { filter }
+import ./arma/process { Process }
+import ./differencing { Differenced, fewest_values }
+import ./problem { Problem }
+
+// A model's numbers of autoregressive terms (p), differences (d) and moving-average terms (q).
+pub data Order { p: Size, d: Size, q: Size }
+
+pub Order is Shown {
+  fn text(self) -> Text { "ARIMA({@p},{@d},{@q})" }
+}
+
+// With x as the differenced series less `mean`, and e as the noise, the model is
+//
+//     x[t] = ar[0] x[t-1] + ar[1] x[t-2] + … + e[t] + ma[0] e[t-1] + ma[1] e[t-2] + …
+pub type Model {
+  pub readonly order: Order,
+  pub readonly ar: List<F64>,
+  pub readonly ma: List<F64>,
+  // The mean of the differenced series, so for d = 1 it's the drift per step. It's none if the
+  // model leaves it out.
+  pub readonly mean: F64?,
+  // The standard deviation of the noise, allowing for the terms that were estimated.
+  pub readonly noise_deviation: F64,
+  // These two are of the differenced series, so they mean nothing beside those of a different d.
+  // A lower AICc is better. Both are infinite for an exact fit.
+  pub readonly log_likelihood: F64,
+  pub readonly aicc: F64,
+  // The errors in predicting one step ahead, for each value of the series from index d.
+  pub readonly residuals: List<F64>,
+}
+  claim @is_stable()
+
+// Whether every root of both polynomials is further than 1.01 from the origin.
+pub fn Model.is_stable(self) -> Bool { Process { ar: @ar, ma: @ma }.is_stable() }
+
+// How many values a differenced series needs for these orders.
+pub fn values_needed(p: Size, q: Size) -> Int { p + q + fewest_values }
+
+// Fits by exact maximum likelihood.
+pub fn fit(series: Differenced, p: Size, q: Size) -> Model fails Problem {
+  require series.values.size >= values_needed(p, q)
+
+  claim if succeeds { result.order == Order { p, d: series.d(), q } }
+
+  order = Order { p, d: series.d(), q }
+  values = series.standardized()
+
+  // Without differencing, a model with no mean would depend on where the scale has its zero.
+  found = estimate(values, p, q, needs_mean: order.d == 0) else fail :not_converged
+  process = found.partials.process()
+  if not process.is_stable() { fail :unstable }
+
+  shift = found.shift else -values.center
+  filtered = filter(found.partials, values.deviations.map(deviation => deviation - shift))
+  size = series.values.size
+  freedom = size - p - q - Int(found.shift is not none)
+  deviation = (filtered.residuals.sum(residual => residual * residual) / F64(freedom)).sqrt()
+
+  // Going back to the series' units divides the density of each value by the unit.
+  rescaling = F64(size) * values.unit.ln()
+  model = Model {
+    order,
+    ar: process.ar,
+    ma: process.ma,
+    mean: found.shift.map(_ => values.unit * (values.center + shift)),
+    noise_deviation: values.unit * deviation,
+    log_likelihood: found.log_likelihood - rescaling,
+    aicc: found.aicc + 2.0 * rescaling,
+    residuals: filtered.residuals.map(residual => values.unit * residual),
+  }
+
+  is_finite = (model.mean else 0.0).is_finite()
+    and model.noise_deviation.is_finite()
+    and model.residuals.all(residual => residual.is_finite())
+  if not is_finite { fail :overflow }
+  model
+}

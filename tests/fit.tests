@@ -1,0 +1,59 @@
+import arima { Order }
+import ../samples { all_near, arma, hormone, noise, summed, users }
+
+// The expected numbers in the next two tests are what R prints for these series.
+test "the hormone series gets its well-known fits" {
+  first = arima.fit(hormone, Order { p: 1, d: 0, q: 0 })
+  expect all_near(first.ar + [first.mean else 0.0], [0.5739, 2.4133], 2e-4)
+  expect first.log_likelihood.is_near(-29.38, 0.005)
+
+  third = arima.fit(hormone, Order { p: 3, d: 0, q: 0 })
+  expect all_near(third.ar + [third.mean else 0.0], [0.6448, -0.0634, -0.2198, 2.3931], 2e-4)
+  expect third.log_likelihood.is_near(-27.09, 0.005)
+
+  mixed = arima.fit(hormone, Order { p: 1, d: 0, q: 1 })
+  expect all_near(mixed.ar + mixed.ma + [mixed.mean else 0.0], [0.4522, 0.1982, 2.4101], 2e-4)
+  expect mixed.log_likelihood.is_near(-28.76, 0.005)
+}
+
+test "the server's users get their well-known fit" {
+  model = arima.fit(users, Order { p: 1, d: 1, q: 1 })
+  expect all_near(model.ar + model.ma, [0.6504, 0.5256], 2e-4) and model.mean is none
+  expect all_near([model.log_likelihood, model.aicc], [-254.15, 514.55], 0.005)
+  expect model.noise_deviation.powi(2).is_near(9.995, 0.001)
+  expect model.residuals.size == 99
+}
+
+test "it recovers the process that made a series" {
+  changes = arma(seed: 1, size: 3000, ar: [1.2, -0.5], ma: [0.4]).map(change => 3.0 * change + 2.0)
+  model = arima.fit(summed(changes), Order { p: 2, d: 1, q: 1 })
+  expect all_near(model.ar + model.ma, [1.2, -0.5, 0.4], 0.05)
+  expect all_near([model.mean else 0.0, model.noise_deviation], [2.0, 3.0], 0.5)
+}
+
+test "the units and the level don't change the coefficients" {
+  order = Order { p: 1, d: 0, q: 1 }
+  (unit, level) = each((1e-300, 0.0), (1e300, 0.0), (-1.0, 1e9))
+  plain = arima.fit(hormone, order)
+  moved = arima.fit(hormone.map(value => unit * value + level), order)
+  expect all_near(moved.ar + moved.ma, plain.ar + plain.ma, 1e-5)
+  expect (moved.noise_deviation / unit.abs()).is_near(plain.noise_deviation, 1e-5)
+}
+
+test "a fit with a root at the unit circle is refused" {
+  growth = List.filled_by(60, at => F64(1.1).powi(at))
+  expect arima.fit(growth, Order { p: 1, d: 0, q: 0 }) fails :unstable
+
+  // Differencing white noise puts a root there.
+  expect arima.fit(noise(seed: 3, size: 200), Order { p: 0, d: 1, q: 1 }) fails :unstable
+}
+
+test "a straight line is fitted exactly" {
+  model = arima.fit([1.0, 3.0, 5.0, 7.0, 9.0, 11.0], Order { p: 1, d: 1, q: 0 })
+  expect model.mean == 2.0 and model.ar == [0.0] and model.noise_deviation == 0.0
+}
+
+test "a series that's too short for the order is refused" {
+  expect arima.fit(hormone[..7], Order { p: 2, d: 1, q: 1 }) fails :too_short(8)
+  expect arima.fit(hormone, Order { p: 1 << 56, d: 1 << 56, q: 1 << 56 }) fails :too_short(_)
+}
