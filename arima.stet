@@ -6,6 +6,8 @@ import ./differencing
 import ./model
 import ./problem
 
+pub type Confidence = model.Confidence
+pub type Forecast = model.Forecast
 pub type Model = model.Model
 pub type Order = model.Order
 pub type Problem = problem.Problem

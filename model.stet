@@ -1,9 +1,10 @@
 // A fitted ARIMA model. Only this module can make one.
 import ./arma/estimate { estimate }
 import ./arma/filter { filter }
-import ./arma/process { Process }
-import ./differencing { Differenced, fewest_values }
+import ./arma/process { Process, next_value }
+import ./differencing { Differenced, fewest_values, undo }
 import ./problem { Problem }
+import ./stats/distributions { normal_half_width }
 
 // A model's numbers of autoregressive terms (p), differences (d) and moving-average terms (q).
 pub data Order { p: Size, d: Size, q: Size }
@@ -30,6 +31,10 @@ pub type Model {
   pub readonly aicc: F64,
   // The errors in predicting one step ahead, for each value of the series from index d.
   pub readonly residuals: List<F64>,
+  // Forecasts start from the filter's predictions of x, and from the last value at each level of
+  // differencing.
+  ahead: List<F64>,
+  ends: List<F64>,
 }
   claim @is_stable()
 
@@ -70,6 +75,8 @@ pub fn fit(series: Differenced, p: Size, q: Size) -> Model fails Problem {
     log_likelihood: found.log_likelihood - rescaling,
     aicc: found.aicc + 2.0 * rescaling,
     residuals: filtered.residuals.map(residual => values.unit * residual),
+    ahead: filtered.ahead.map(prediction => values.unit * prediction),
+    ends: series.ends,
   }
 
   is_finite = (model.mean else 0.0).is_finite()
@@ -77,4 +84,43 @@ pub fn fit(series: Differenced, p: Size, q: Size) -> Model fails Problem {
     and model.residuals.all(residual => residual.is_finite())
   if not is_finite { fail :overflow }
   model
+}
+
+// The chance that an interval should have of holding the true value, such as 0.95.
+pub type Confidence = F64 where 0.0 < it < 1.0
+
+// A future value of the original series, and the interval from `low` to `high` around it.
+pub data Forecast { value: F64, standard_error: F64, low: F64, high: F64 }
+
+pub fn Forecast.is_finite(self) -> Bool {
+  @value.is_finite() and @standard_error.is_finite() and @low.is_finite() and @high.is_finite()
+}
+
+// Forecasts the values that follow the series. The intervals take the model to be right, and its
+// noise to be normal.
+pub fn Model.forecast(self, steps: Size, confidence: Confidence = 0.95) -> List<Forecast>
+    fails Problem {
+  claim if succeeds {
+    result.size == steps and result.all(forecast => forecast.is_finite())
+  }
+
+  var centered = copy @ahead.first_items(steps)
+  for _ in centered.size..steps { centered.push(next_value(@ar, centered)) }
+  values = undo(@ends, centered.map(value => value + (@mean else 0.0)))
+
+  // A shock's effect adds up through the differencing just as the values do, but from nothing.
+  shock_weights = Process { ar: @ar, ma: @ma }.shock_weights(steps)
+  effects = undo(List.filled(@order.d, 0.0), shock_weights)
+
+  half_width = normal_half_width(confidence)
+  var forecasts = List<Forecast>(), standard_error = 0.0
+  for step, value in values {
+    standard_error = standard_error.hypot(@noise_deviation * effects[step])
+    margin = half_width * standard_error
+    forecast = Forecast { value, standard_error, low: value - margin, high: value + margin }
+    if not forecast.is_finite() { fail :overflow }
+    forecasts.push(forecast)
+  }
+
+  forecasts
 }

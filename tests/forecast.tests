@@ -1,0 +1,56 @@
+import arima { Order }
+import ../samples { all_near, arma, hormone, noise, summed, users }
+
+// The expected numbers in the next two tests are what R prints for these series.
+test "the hormone series gets its well-known forecasts" {
+  forecasts = arima.fit(hormone, Order { p: 3, d: 0, q: 0 }).forecast(5)
+  expected = [2.460173, 2.270829, 2.198597, 2.260696, 2.346947]
+  expect all_near(forecasts.map(forecast => forecast.value), expected, 1e-4)
+}
+
+test "the server's users get their well-known forecasts and intervals" {
+  forecasts = arima.fit(users, Order { p: 1, d: 1, q: 1 }).forecast(3)
+  expect all_near(forecasts.map(forecast => forecast.value), [218.8805, 218.1524, 217.6789], 1e-3)
+  expect all_near([forecasts[0].low, forecasts[0].high], [212.6840, 225.0770], 1e-3)
+}
+
+test "a random walk carries on by its drift, and spreads by the square root of time" {
+  walk = summed(noise(seed: 1, size: 101).map(change => change + 5.0))
+  model = arima.fit(walk, Order { p: 0, d: 1, q: 0 })
+  for at, forecast in model.forecast(20) {
+    steps = F64(at + 1)
+    expect forecast.value.is_near(walk[100] + steps * (walk[100] - walk[0]) / 100.0, 1e-9)
+    expect forecast.standard_error.is_near(model.noise_deviation * steps.sqrt(), 1e-9)
+  }
+}
+
+test "the squares carry on exactly" {
+  model = arima.fit(List.filled_by(10, at => F64(at * at)), Order { p: 0, d: 2, q: 0 })
+  expect model.forecast(2).map(each => (each.low, each.high)) == [(100.0, 100.0), (121.0, 121.0)]
+}
+
+test "an 80% interval holds the true value about that often, after any amount of differencing" {
+  d = each(0..=2)
+  var hits = [0; 6]
+  for seed in 0..300 {
+    var series = arma(seed, size: 106, ar: [0.6], ma: [])
+    for _ in 0..d { series = summed(series) }
+    for at, forecast in arima.fit(series[..100], Order { p: 1, d, q: 0 }).forecast(6, 0.8) {
+      hits[at] += Int(forecast.low <= series[100 + at] <= forecast.high)
+    }
+  }
+
+  expect hits.all(count => 216 <= count <= 264)
+}
+
+test "a short forecast is the start of a longer one" {
+  model = arima.fit(hormone, Order { p: 3, d: 0, q: 0 })
+  steps = each(0..5)
+  expect model.forecast(steps) == model.forecast(9)[..steps]
+}
+
+test "a forecast that would overflow is refused" {
+  model = arima.fit(List.filled_by(10, at => 1e307 * F64(at)), Order { p: 0, d: 1, q: 0 })
+  expect model.forecast(8).size == 8
+  expect model.forecast(9) fails :overflow
+}
