@@ -5,10 +5,12 @@ pub module
 import ./differencing
 import ./model
 import ./problem
+import ./stats/noise
 
 pub type Confidence = model.Confidence
 pub type Forecast = model.Forecast
 pub type Model = model.Model
+pub type NoiseChecks = noise.NoiseChecks
 pub type Order = model.Order
 pub type Problem = problem.Problem
 

@@ -5,6 +5,7 @@ import ./arma/process { Process, next_value }
 import ./differencing { Differenced, fewest_values, undo }
 import ./problem { Problem }
 import ./stats/distributions { normal_half_width }
+import ./stats/noise { NoiseChecks, check_noise }
 
 // A model's numbers of autoregressive terms (p), differences (d) and moving-average terms (q).
 pub data Order { p: Size, d: Size, q: Size }
@@ -85,6 +86,9 @@ pub fn fit(series: Differenced, p: Size, q: Size) -> Model fails Problem {
   if not is_finite { fail :overflow }
   model
 }
+
+// Tests the residuals for autocorrelation that the model has left unexplained.
+pub fn Model.check_residuals(self) -> NoiseChecks { check_noise(@residuals, @ar.size + @ma.size) }
 
 // The chance that an interval should have of holding the true value, such as 0.95.
 pub type Confidence = F64 where 0.0 < it < 1.0

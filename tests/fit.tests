@@ -57,3 +57,10 @@ test "a series that's too short for the order is refused" {
   expect arima.fit(hormone[..7], Order { p: 2, d: 1, q: 1 }) fails :too_short(8)
   expect arima.fit(hormone, Order { p: 1 << 56, d: 1 << 56, q: 1 << 56 }) fails :too_short(_)
 }
+
+test "the residuals look like noise only once the model has enough terms" {
+  expect not arima.fit(users, Order { p: 0, d: 1, q: 0 }).check_residuals().looks_like_noise
+
+  checks = arima.fit(users, Order { p: 1, d: 1, q: 1 }).check_residuals()
+  expect checks.looks_like_noise and checks.degrees_of_freedom == checks.autocorrelations.size - 2
+}

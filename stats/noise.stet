@@ -1,0 +1,57 @@
+// Checks whether a model's leftover errors look like noise.
+import math
+import ./distributions { chi_squared_tail, normal_half_width }
+import ./standard { standardize }
+
+const significance = 0.05
+
+// This reaches a year of months or a day of hours, where a pattern is most likely to be left.
+const usual_lags = 24
+
+pub data NoiseChecks {
+  // The errors' autocorrelations at lags 1, 2, 3 and so on.
+  autocorrelations: List<F64>,
+  // About 95% of the autocorrelations of noise are within this distance of 0.
+  bound: F64,
+  // The Ljung-Box test of all those lags together.
+  statistic: F64,
+  degrees_of_freedom: Int,
+  p_value: F64,
+  // Whether the p-value is at least 0.05.
+  looks_like_noise: Bool,
+}
+
+// `terms` is the number of coefficients that were fitted, each of which costs a degree of freedom.
+pub fn check_noise(residuals: [F64], terms: Int) -> NoiseChecks {
+  require 0 <= terms <= residuals.size - 4
+
+  size = residuals.size
+  lags = max(min(usual_lags, size / 5), terms + 3)
+  autocorrelations = autocorrelations_of(residuals, lags)
+
+  var statistic = 0.0
+  for at, correlation in autocorrelations {
+    statistic += F64(size) * F64(size + 2) * correlation * correlation / F64(size - at - 1)
+  }
+
+  p_value = chi_squared_tail(statistic, lags - terms)
+  NoiseChecks {
+    autocorrelations,
+    bound: normal_half_width(1.0 - significance) / F64(size).sqrt(),
+    statistic,
+    degrees_of_freedom: lags - terms,
+    p_value,
+    looks_like_noise: p_value >= significance,
+  }
+}
+
+fn autocorrelations_of(values: [F64], lags: Size) -> List<F64> {
+  standard = standardize(values)
+  if standard.is_constant() { return List.filled(lags, 0.0) }  // An exact fit leaves no pattern.
+
+  deviations = standard.deviations
+  squares = math.dot(deviations, deviations)
+  List.filled_by(lags, at => {
+    math.dot(deviations[at + 1..], deviations[..deviations.size - at - 1]) / squares
+  })
+}
