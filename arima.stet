@@ -1,18 +1,59 @@
 // Identifies and fits ARIMA models.
+//
+//     report = arima.build(series, steps: 12)
+//     Console.print("{report.model.order} expects {report.forecasts[0].value} next")
 
 pub module
 
 import ./differencing
 import ./model
 import ./problem
+import ./search
+import ./stats/drift
 import ./stats/noise
 
+pub type Attempt = search.Attempt
 pub type Confidence = model.Confidence
+pub type DriftTest = drift.DriftTest
 pub type Forecast = model.Forecast
+pub type Limits = search.Limits
 pub type Model = model.Model
 pub type NoiseChecks = noise.NoiseChecks
 pub type Order = model.Order
+pub type Outcome = search.Outcome
 pub type Problem = problem.Problem
+
+pub data Report {
+  model: Model,
+  // The tests of the series after 0, 1, … d differences.
+  drift_tests: List<DriftTest>,
+  checks: NoiseChecks,
+  // Every order that was fitted, from first to last.
+  history: List<Attempt>,
+  forecasts: List<Forecast>,
+}
+
+// Whether differencing removed the drift. It's false if a limit stopped it first.
+pub fn Report.is_steady(self) -> Bool { @drift_tests.any(each => each.is_steady) }
+
+// Chooses a model for a series of evenly spaced values, oldest first, and forecasts the next
+// `steps`.
+pub fn build(
+  series: [F64],
+  steps: Size,
+  limits: Limits = Limits {},
+  confidence: Confidence = 0.95,
+) -> Report fails Problem {
+  (steady, drift_tests) = differencing.make_steady(series, limits.max_d)
+  found = search.search(steady, limits)
+  Report {
+    model: found.best,
+    drift_tests,
+    checks: found.best.check_residuals(),
+    history: found.history,
+    forecasts: found.best.forecast(steps, confidence),
+  }
+}
 
 // Fits the one order that you name. It fails with `:unstable` or `:not_converged` if that order
 // doesn't suit the series.

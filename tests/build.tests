@@ -1,0 +1,105 @@
+import arima { Limits, Order, Report }
+import ../samples { all_near, arma, hormone, noise, summed, users }
+
+test "the well-known series get the orders that R's auto.arima chooses" {
+  report = arima.build(users, steps: 1)
+  expect report.model.order == Order { p: 1, d: 1, q: 1 }
+  expect report.drift_tests.map(each => each.is_steady) == [false, true] and report.is_steady()
+  expect report.checks.looks_like_noise and report.forecasts[0].value.is_near(218.88, 0.01)
+
+  expect arima.build(hormone, steps: 0).model.order == Order { p: 1, d: 0, q: 0 }
+}
+
+test "a long lag is found even when the lags before it don't help" {
+  series = arma(seed: 1, size: 400, ar: [0.3, -0.3, 0.2, -0.6], ma: [])
+  expect arima.build(series, 0, Limits { max_q: 1 }).model.order == Order { p: 4, d: 0, q: 0 }
+}
+
+test "a limit that's as good as none doesn't stall the search" {
+  report = arima.build(hormone[..30], 0, Limits { max_p: 1 << 56, max_d: 1 << 56, max_q: 1 << 56 })
+  expect report.history.size < 20
+}
+
+test "each score in the history is that order's own" {
+  for attempt in arima.build(users, 0, Limits { max_p: 2, max_q: 2 }).history {
+    expect attempt.outcome == :scored(arima.fit(users, attempt.order).aicc)
+  }
+}
+
+test "an unstable fit is recorded and passed over, however well it would score" {
+  growth = List.filled_by(60, at => F64(1.1).powi(at))
+  report = arima.build(growth, 1, Limits { max_p: 1, max_d: 0, max_q: 0 })
+  expect report.history[1]
+    == arima.Attempt { order: Order { p: 1, d: 0, q: 0 }, outcome: :unstable }
+  expect report.model.order == Order { p: 0, d: 0, q: 0 }
+  expect not report.is_steady() and not report.checks.looks_like_noise
+}
+
+test "a trend under heavy noise is carried on" {
+  shocks = noise(seed: each(1..=3), size: 100)
+  report = arima.build(List.filled_by(100, at => 0.2 * F64(at) + shocks[at]), steps: 50)
+  expect report.forecasts[49].value.is_near(0.2 * 149.0, 2.5)
+}
+
+test "a series with no noise needs only one fit" {
+  (d, next) = each((0, 1.0), (1, 30.0), (2, 900.0))
+  report = arima.build(List.filled_by(30, at => F64(at).powi(d)), steps: 1)
+  expect report.history.map(attempt => attempt.order) == [Order { p: 0, d, q: 0 }]
+  expect report.forecasts[0].low == next and report.forecasts[0].high == next
+}
+
+test "a short series only gets the orders that it has room for" {
+  expect arima.build([1.0, 5.0, 2.0, 4.0], steps: 1).history.size == 1
+  expect arima.build([1.0, 5.0, 2.0], steps: 1) fails :too_short(4)
+}
+
+fn expect_rules(report: Report, limits: Limits, steps: Size) {
+  chosen = report.model
+  orders = report.history.map(attempt => attempt.order)
+  expect Set.of(orders).size == orders.size and orders.has(chosen.order)
+  for order in orders {
+    expect order.d == chosen.order.d
+    expect order.p <= limits.max_p and order.d <= limits.max_d and order.q <= limits.max_q
+  }
+
+  for attempt in report.history {
+    if attempt.outcome is :scored(aicc) { expect chosen.aicc <= aicc }
+  }
+
+  expect chosen.is_stable()
+    and chosen.ar.size == chosen.order.p
+    and chosen.ma.size == chosen.order.q
+  expect 0.0 <= report.checks.p_value <= 1.0
+  expect report.forecasts.size == steps
+  expect report.forecasts.all(each => each.low <= each.value <= each.high)
+}
+
+type Small = Int where 0 <= it <= 3
+
+test "any series of whole numbers gets a model" (
+  values: List<i8>,
+  max_p: Small,
+  max_d: Small,
+  max_q: Small,
+) {
+  limits = Limits { max_p, max_d, max_q }
+  series = values.first_items(10).map(value => F64(value))
+  if series.size < 4 {
+    expect arima.build(series, 3, limits) fails :too_short(4)
+  } else {
+    expect_rules(arima.build(series, 3, limits), limits, 3)
+  }
+}
+
+test "any floats get a model, or a refusal that they deserve" (series: [F64; 7]) {
+  report = arima.build(series, steps: 2) catch problem {
+    expect match problem {
+      :not_finite(at) => not series[at].is_finite()
+      else => problem == :overflow and series.any(value => value.abs() > 1e300)
+    }
+
+    return
+  }
+
+  expect_rules(report, Limits {}, 2)
+}
