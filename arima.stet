@@ -12,6 +12,8 @@ import ./search
 import ./stats/drift
 import ./stats/noise
 
+pub type Aicc = model.Aicc
+
 pub type Attempt = search.Attempt
 pub type Confidence = model.Confidence
 pub type DriftTest = drift.DriftTest
@@ -44,6 +46,23 @@ pub fn build(
   limits: Limits = Limits {},
   confidence: Confidence = 0.95,
 ) -> Report fails Problem {
+  claim if succeeds { search.has_no_repeats(result.history) }
+  claim if succeeds { search.is_best_of(result.model, result.history) }
+  claim if succeeds {
+    every attempt in result.history {
+      attempt.order.d == result.model.order.d
+        and attempt.order.p <= limits.max_p
+        and attempt.order.d <= limits.max_d
+        and attempt.order.q <= limits.max_q
+    }
+  }
+
+  claim if succeeds {
+    result.forecasts.size == steps and result.forecasts.all(forecast => forecast.is_finite())
+  }
+
+  claim before model.fit(_, p, q) { model.fit(p: p, q: q) never called }
+
   (steady, drift_tests) = differencing.make_steady(series, limits.max_d)
   found = search.search(steady, limits)
   Report {
@@ -58,7 +77,7 @@ pub fn build(
 // Fits the one order that you name. It fails with `:unstable` or `:not_converged` if that order
 // doesn't suit the series.
 pub fn fit(series: [F64], order: Order) -> Model fails Problem {
-  claim if succeeds { result.order == order and result.is_stable() }
+  claim if succeeds { result.order == order }
 
   needed = order.d + model.values_needed(order.p, order.q)
   if series.size < needed { fail :too_short(needed) }

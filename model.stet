@@ -14,6 +14,9 @@ pub Order is Shown {
   fn text(self) -> Text { "ARIMA({@p},{@d},{@q})" }
 }
 
+// Akaike's information criterion, corrected for small samples. Lower is better.
+pub type Aicc = F64 where not it.is_nan()
+
 // With x as the differenced series less `mean`, and e as the noise, the model is
 //
 //     x[t] = ar[0] x[t-1] + ar[1] x[t-2] + … + e[t] + ma[0] e[t-1] + ma[1] e[t-2] + …
@@ -27,9 +30,9 @@ pub type Model {
   // The standard deviation of the noise, allowing for the terms that were estimated.
   pub readonly noise_deviation: F64,
   // These two are of the differenced series, so they mean nothing beside those of a different d.
-  // A lower AICc is better. Both are infinite for an exact fit.
+  // Both are infinite for an exact fit.
   pub readonly log_likelihood: F64,
-  pub readonly aicc: F64,
+  pub readonly aicc: Aicc,
   // The errors in predicting one step ahead, for each value of the series from index d.
   pub readonly residuals: List<F64>,
   // Forecasts start from the filter's predictions of x, and from the last value at each level of

@@ -1,7 +1,7 @@
 // Walks from order to neighboring order for as long as AICc improves (Hyndman and Khandakar, 2008).
 // It works on one differenced series, so every model that it compares has the same d.
 import ./differencing { Differenced }
-import ./model { Model, Order, fit, values_needed }
+import ./model { Aicc, Model, Order, fit, values_needed }
 import ./problem { Problem }
 
 // The search jumps no further than this, since a large limit may only mean that the caller has
@@ -12,7 +12,7 @@ const long_lag = 12
 pub data Limits { max_p: Size = 5, max_d: Size = 2, max_q: Size = 5 }
 
 // Only a stable fit is scored, and its score is its AICc.
-pub type Outcome = scored(F64) | unstable | not_converged
+pub type Outcome = scored(Aicc) | unstable | not_converged
 
 pub Outcome is Shown {
   fn text(self) -> Text {
@@ -27,35 +27,26 @@ pub Outcome is Shown {
 pub data Attempt { order: Order, outcome: Outcome }
 
 pub type Search { pub readonly best: Model, pub readonly history: List<Attempt> }
+  claim has_no_repeats(@history)
+  claim every attempt in @history { attempt.order.d == @best.order.d }
+  claim is_best_of(@best, @history)
 
 pub fn search(series: Differenced, limits: Limits) -> Search fails Problem {
+  // This is about the fitting itself, and not just what the history says of it.
+  claim before fit(_, p, q) { fit(p: p, q: q) never called }
+  claim if succeeds { is_within(result, series, limits) }
+  claim if succeeds and not series.is_constant() { has_tried_neighbors(result, series, limits) }
+
   // White noise has no coefficients to diverge or be unstable, so there's always a best model.
   var state = Search(fit(series, 0, 0))
   if series.is_constant() { return state }  // Nothing can beat an exact fit.
 
-  state.attempt(series, limits, 1, 0)
-  state.attempt(series, limits, 0, 1)
-  state.attempt(series, limits, min(limits.max_p, 2), min(limits.max_q, 2))
-  state.walk(series, limits)
+  state.walk(series, limits, [(1, 0), (0, 1), (min(limits.max_p, 2), min(limits.max_q, 2))])
 
   // The walk stops short if a long lag matters and the lags before it don't. These two would see
   // that. As starting points they'd draw it away from good mixed models, so they come second.
-  state.attempt(series, limits, min(limits.max_p, long_lag), 0)
-  state.attempt(series, limits, 0, min(limits.max_q, long_lag))
-  state.walk(series, limits)
+  state.walk(series, limits, [(min(limits.max_p, long_lag), 0), (0, min(limits.max_q, long_lag))])
   state
-}
-
-// Moves to the best model's best neighbor, until none of the eight is better.
-fn Search.walk(edit self, series: Differenced, limits: Limits) fails Problem {
-  loop {
-    center = @best.order
-    for p in max(center.p - 1, 0)..center.p + 2 {
-      for q in max(center.q - 1, 0)..center.q + 2 { @attempt(series, limits, p, q) }
-    }
-
-    if @best.order == center { return }
-  }
 }
 
 fn Search.new(take first: Model) -> Search {
@@ -63,25 +54,88 @@ fn Search.new(take first: Model) -> Search {
   Search { best: first, history }
 }
 
-// Fits an order, unless it's out of bounds or has been fitted already.
-fn Search.attempt(edit self, series: Differenced, limits: Limits, p: Size, q: Size) fails Problem {
-  if p > limits.max_p or q > limits.max_q or series.values.size < values_needed(p, q) { return }
-  order = Order { p, d: series.d(), q }
-  if @history.any(earlier => earlier.order == order) { return }
+// Tries the starting points, and then the best model's neighbors, until none of those is better.
+fn Search.walk(edit self, series: Differenced, limits: Limits, starts: [(Int, Int)]) fails Problem {
+  proved require is_within(self, series, limits)
 
-  candidate = fit(series, p, q) catch problem {
-    outcome: Outcome = match problem {
-      :unstable => :unstable
-      :not_converged => :not_converged
-      :not_finite(_) | :too_short(_) | :overflow => fail problem
-    }
-
-    @history.push(Attempt { order, outcome })
-    return
+  claim is_within(self, series, limits) and keeps_orders(old @history, @history)
+  claim before fit(_, p, q) {
+    not has_tried(old @history, p, q) and fit(p: p, q: q) never called
   }
 
-  @history.push(Attempt { order, outcome: :scored(candidate.aicc) })
-  if is_better(candidate, @best) { @best = candidate }
+  claim if succeeds {
+    has_every_fit(@history) and has_tried_neighbors(self, series, limits)
+  }
+
+  @attempt(series, limits, starts)
+  loop {
+    invariant is_within(self, series, limits) and keeps_orders(old @history, @history)
+    invariant has_every_fit(@history)
+
+    center = @best.order
+    @attempt(series, limits, neighborhood(center.p, center.q))
+    if @best.order == center { return }
+  }
+}
+
+fn neighborhood(p: Size, q: Size) -> List<(Int, Int)> {
+  claim every near_p in p - 1..=p + 1 {
+    every near_q in q - 1..=q + 1 { result.has((near_p, near_q)) }
+  }
+
+  [
+    (p - 1, q - 1),
+    (p - 1, q),
+    (p - 1, q + 1),
+    (p, q - 1),
+    (p, q),
+    (p, q + 1),
+    (p + 1, q - 1),
+    (p + 1, q),
+    (p + 1, q + 1),
+  ]
+}
+
+// Fits each pair of p and q, unless it's out of bounds or has been fitted already.
+fn Search.attempt(edit self, series: Differenced, limits: Limits, pairs: [(Int, Int)])
+    fails Problem {
+  proved require is_within(self, series, limits)
+
+  claim is_within(self, series, limits) and keeps_orders(old @history, @history)
+  claim before fit(_, p, q) {
+    not has_tried(old @history, p, q) and fit(p: p, q: q) never called
+  }
+
+  claim if succeeds {
+    has_every_fit(@history) and has_tried_all(@history, pairs, series, limits)
+  }
+
+  for at, (p, q) in pairs {
+    invariant is_within(self, series, limits) and keeps_orders(old @history, @history)
+    invariant has_every_fit(@history) and has_tried_all(@history, pairs[..at], series, limits)
+
+    if not (0 <= p <= limits.max_p and 0 <= q <= limits.max_q) { continue }
+    if series.values.size < values_needed(p, q) { continue }
+    order = Order { p, d: series.d(), q }
+    if @history.any(earlier => earlier.order == order) { continue }
+
+    candidate = fit(series, p, q) catch problem {
+      @history.push(Attempt { order, outcome: rejection(problem) })
+      continue
+    }
+
+    @history.push(Attempt { order, outcome: :scored(candidate.aicc) })
+    if is_better(candidate, @best) { @best = candidate }
+  }
+}
+
+// A problem with one order goes in the history, but a problem with the series ends the search.
+fn rejection(problem: Problem) -> Outcome fails Problem {
+  match problem {
+    :unstable => :unstable
+    :not_converged => :not_converged
+    :not_finite(_) | :too_short(_) | :overflow => fail problem
+  }
 }
 
 // The one place where models are compared. A tie goes to the one that was fitted first.
@@ -89,4 +143,64 @@ fn is_better(candidate: Model, best: Model) -> Bool {
   proved require candidate.order.d == best.order.d
 
   candidate.aicc < best.aicc
+}
+
+// The claims are written in these terms.
+
+pub spec fn has_no_repeats(history: [Attempt]) -> Bool {
+  every i in 0..history.size {
+    every j in 0..i { history[i].order != history[j].order }
+  }
+}
+
+// The model is in the history with its own score, and nothing there has a lower one.
+pub spec fn is_best_of(best: Model, history: [Attempt]) -> Bool {
+  (any attempt in history {
+    attempt.order == best.order and attempt.outcome is :scored(aicc) and aicc == best.aicc
+  })
+    and every attempt in history {
+      if attempt.outcome is :scored(aicc) { best.aicc <= aicc }
+    }
+}
+
+spec fn is_within(state: Search, series: Differenced, limits: Limits) -> Bool {
+  state.best.order.d == series.d() and every attempt in state.history {
+    attempt.order.p <= limits.max_p and attempt.order.q <= limits.max_q
+  }
+}
+
+spec fn has_tried_neighbors(state: Search, series: Differenced, limits: Limits) -> Bool {
+  every p in state.best.order.p - 1..=state.best.order.p + 1 {
+    every q in state.best.order.q - 1..=state.best.order.q + 1 {
+      if is_allowed(p, q, series, limits) { has_tried(state.history, p, q) }
+    }
+  }
+}
+
+spec fn has_tried_all(
+  history: [Attempt],
+  pairs: [(Int, Int)],
+  series: Differenced,
+  limits: Limits,
+) -> Bool {
+  every pair in pairs {
+    if is_allowed(pair.0, pair.1, series, limits) { has_tried(history, pair.0, pair.1) }
+  }
+}
+
+spec fn is_allowed(p: Int, q: Int, series: Differenced, limits: Limits) -> Bool {
+  0 <= p <= limits.max_p and 0 <= q <= limits.max_q and p + q + 4 <= series.values.size
+}
+
+spec fn has_tried(history: [Attempt], p: Int, q: Int) -> Bool {
+  any attempt in history { attempt.order.p == p and attempt.order.q == q }
+}
+
+spec fn keeps_orders(earlier: [Attempt], later: [Attempt]) -> Bool {
+  earlier.size <= later.size and every at, attempt in earlier { later[at].order == attempt.order }
+}
+
+spec fn has_every_fit(history: [Attempt]) -> Bool {
+  (every fit(_, p, q) returned _ { has_tried(history, p, q) })
+    and every fit(_, p, q) failed _ { has_tried(history, p, q) }
 }
