@@ -17,7 +17,7 @@ pub type Differenced {
 
 pub fn Differenced.new(series: [F64]) -> Differenced fails Problem {
   claim fails == (series.size < fewest_values or series.any(value => not value.is_finite()))
-  claim if succeeds { result.d() == 0 }
+  claim if succeeds { result.d() == 0 and identical(result.values, series) }
 
   if series.find_where(value => not value.is_finite()) is some(at) { fail :not_finite(at) }
   if series.size < fewest_values { fail :too_short(fewest_values) }
@@ -32,7 +32,9 @@ pub fn Differenced.d(self) -> Size { @ends.size }
 fn Differenced.once_more(take self) -> Differenced fails Problem {
   require @values.size > fewest_values
 
-  claim if succeeds { result.d() == (old self).d() + 1 }
+  claim if succeeds {
+    result.d() == (old self).d() + 1 and result.values.size == old @values.size - 1
+  }
 
   values = List.filled_by(@values.size - 1, at => @values[at + 1] - @values[at])
   if values.any(value => not value.is_finite()) { fail :overflow }
@@ -55,7 +57,7 @@ pub fn Differenced.standardized(self) -> Standard {
 pub fn difference(series: [F64], d: Size) -> Differenced fails Problem {
   require series.size >= d + fewest_values
 
-  claim if succeeds { result.d() == d }
+  claim if succeeds { result.d() == d and result.values.size == series.size - d }
 
   var differenced = Differenced(series)
   for _ in 0..d { differenced = differenced.once_more() }
@@ -65,6 +67,7 @@ pub fn difference(series: [F64], d: Size) -> Differenced fails Problem {
 // Returns the differenced series, and the test that was made before each pass and after the last.
 pub fn make_steady(series: [F64], max_d: Size) -> (Differenced, List<DriftTest>) fails Problem {
   claim if succeeds { result.0.d() <= max_d and result.1.size == result.0.d() + 1 }
+  claim if succeeds { result.0.values.size == series.size - result.0.d() }
 
   // It never differences a series that tested as steady, and stops early only for want of values.
   claim if succeeds {

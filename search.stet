@@ -55,6 +55,7 @@ fn Search.new(take first: Model) -> Search {
 }
 
 // Tries the starting points, and then the best model's neighbors, until none of those is better.
+// It ends because each move is to an order that has only just been fitted.
 fn Search.walk(edit self, series: Differenced, limits: Limits, starts: [(Int, Int)]) fails Problem {
   proved require is_within(self, series, limits)
 
