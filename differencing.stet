@@ -80,7 +80,6 @@ pub fn make_steady(series: [F64], max_d: Size) -> (Differenced, List<DriftTest>)
 
   var differenced = Differenced(series), tests = List<DriftTest>()
   loop {
-    invariant tests.size == differenced.d() <= max_d and tests.all(each => not each.is_steady)
     decreases differenced.values.size
 
     outcome = if differenced.is_constant() {

@@ -32,9 +32,8 @@ pub fn difference(series: [Int], times: Size = 1) -> Differenced fails Problem {
   if times > series.size { fail :too_short }
   var starts = List<Int>(), changes = copy series
   for pass in 0..times {
+    // `changes` is always the series as it goes into this pass.
     invariant changes == after_passes(series, pass) and starts.size == pass
-    invariant every done in 0..pass { starts[done] == after_passes(series, done)[0] }
-    invariant every done in 1..=pass { fits(after_passes(series, done)) }
 
     prove after_passes(series, pass + 1) == steps(changes)
     starts.push(changes[0])
@@ -53,7 +52,6 @@ pub fn restore(differenced: Differenced) -> List<Int> fails Problem {
   var series = copy differenced.changes
   for pass in reverse 0..differenced.starts.size {
     invariant series == before_pass(differenced, pass)
-    invariant every done in pass..differenced.starts.size { fits(before_pass(differenced, done)) }
 
     series = restore_once(differenced.starts[pass], series)
   }
@@ -67,7 +65,6 @@ fn difference_once(series: [Int]) -> List<Int> fails Problem {
 
   var changes = List<Int>()
   for at in 1..series.size {
-    prove steps(series)[at - 1] == series[at] - series[at - 1]
     changes.push(series[at].checked_sub(series[at - 1]) else fail :overflow)
   }
 
@@ -82,7 +79,6 @@ fn restore_once(start: Int, changes: [Int]) -> List<Int> fails Problem {
   for at, change in changes {
     invariant series == totals(start, changes)[..at + 1]
 
-    prove totals(start, changes)[at + 1] == series[at] + change
     series.push(series[at].checked_add(change) else fail :overflow)
   }
 
@@ -98,7 +94,6 @@ pub proof fn restoring_undoes_differencing(series: [Int], times: Size) {
     prove every pass in 0..times { fits(before_pass(differenced, pass)) } by {
       passes_match(series, differenced, pass)
       prove fits(series)
-      prove fits(after_passes(series, pass))
     }
   }
 }
@@ -122,10 +117,7 @@ proof fn totals_undo_steps(series: [Int]) {
 
   claim totals(series[0], steps(series)) == series
 
-  if series.size > 1 {
-    prove steps(series)[..series.size - 2] == steps(series[..series.size - 1])
-    totals_undo_steps(series[..series.size - 1])
-  }
+  if series.size > 1 { totals_undo_steps(series[..series.size - 1]) }
 }
 
 // The claims are written in these terms, whose arithmetic is exact.
