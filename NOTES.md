@@ -17,3 +17,20 @@
 4. Differencing whole numbers and then undoing it gives me back exactly my series.
 5. The model that I get is within my limits, and no stable model that was tried scored better.
 6. Forecasts are on my series' own scale, and are never NaN or infinite.
+
+## Other rules
+- A series needs p + d + q + 4 values. The search skips orders that need more.
+- A NaN or an infinity in the series is refused, with its index. So is a series so large that a
+  difference, a fit or a forecast overflows.
+- The drift test and the Ljung-Box test are both at 5%. Ljung-Box looks at one lag for each five
+  residuals, up to 24, and at no fewer than p + q + 3.
+- With d = 0 a model always has a mean. Otherwise it has one only if that lowers its AICc, which is
+  settled within the order's one fit.
+- The search starts from (p, q) = (0, 0), (1, 0), (0, 1) and (2, 2), or as near that as the limits
+  allow, and moves to the best neighbor until none is better. Then it tries the longest pure
+  autoregression and moving average that the limits allow, up to 12 lags, and moves on from there if
+  one is better. A tie goes to the order that was fitted first.
+- A fit that hasn't converged after 500 iterations is recorded as such, and isn't chosen.
+- A series that's constant after differencing, apart from rounding, is an exact fit. Its AICc is
+  minus infinity, its intervals have no width, and no other order is tried.
+- Intervals assume normal noise, and leave out the uncertainty in the coefficients and the mean.
