@@ -51,8 +51,8 @@ With the default limits, 1,000 values take about 50 ms, and a million took half 
 - One call of `build` never fits an order twice, and its history has no repeats.
 - Every order in the history is within your limits. The chosen model is one of them, and none that
   was scored has a lower AICc.
-- Each neighbor of the chosen order was tried, if the limits and the series' length allow it, unless
-  the series has no noise to explain.
+- A search ends only once it has tried each neighbor of its best order that the limits and the
+  series' length allow, unless the series has no noise to explain.
 - A series that tests as steady isn't differenced again by `build`. One that doesn't is, until your
   limit is reached or only four values are left.
 - `whole.difference` gives the exact differences, and `whole.restore` always turns them back into the

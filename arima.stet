@@ -13,7 +13,6 @@ import ./stats/drift
 import ./stats/noise
 
 pub type Aicc = model.Aicc
-
 pub type Attempt = search.Attempt
 pub type Confidence = model.Confidence
 pub type DriftTest = drift.DriftTest
@@ -59,6 +58,14 @@ pub fn build(
 
   claim if succeeds {
     result.forecasts.size == steps and result.forecasts.all(forecast => forecast.is_finite())
+  }
+
+  // The series was differenced until it first tested as steady, or a limit was reached.
+  claim if succeeds {
+    d = result.model.order.d
+    result.drift_tests.size == d + 1
+      and (every pass in 0..d { not result.drift_tests[pass].is_steady })
+      and (result.drift_tests[d].is_steady or d == limits.max_d or series.size - d == 4)
   }
 
   claim before model.fit(_, p, q) { model.fit(p: p, q: q) never called }
