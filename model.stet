@@ -1,7 +1,7 @@
 // A fitted ARIMA model. Only this module can make one.
 import ./arma/estimate { estimate }
 import ./arma/filter { filter }
-import ./arma/process { Process, next_value }
+import ./arma/process { Process, is_invertible, is_stationary, next_value }
 import ./differencing { Differenced, fewest_values, undo }
 import ./problem { Problem }
 import ./stats/distributions { normal_half_width }
@@ -40,10 +40,15 @@ pub type Model {
   ahead: List<F64>,
   ends: List<F64>,
 }
-  claim @is_stable()
+  // This doesn't call `is_stable`, since a slip there would then change the rule too.
+  claim is_stationary(@ar) and is_invertible(@ma)
 
 // Whether every root of both polynomials is further than 1.01 from the origin.
-pub fn Model.is_stable(self) -> Bool { Process { ar: @ar, ma: @ma }.is_stable() }
+pub fn Model.is_stable(self) -> Bool {
+  claim result
+
+  Process { ar: @ar, ma: @ma }.is_stable()
+}
 
 // How many values a differenced series needs for these orders.
 pub fn values_needed(p: Size, q: Size) -> Int { p + q + fewest_values }

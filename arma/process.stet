@@ -7,11 +7,13 @@ const root_margin = 1.01
 
 pub data Process { ar: List<F64>, ma: List<F64> }
 
-// Whether a shock dies out (the process is stationary), and whether the shocks can be recovered
-// from the values (it's invertible), both with a margin.
-pub fn Process.is_stable(self) -> Bool {
-  has_distant_roots(@ar) and has_distant_roots(negated(@ma))
-}
+pub fn Process.is_stable(self) -> Bool { is_stationary(@ar) and is_invertible(@ma) }
+
+// Whether a shock dies out, with a margin.
+pub fn is_stationary(ar: [F64]) -> Bool { has_distant_roots(ar) }
+
+// Whether the shocks can be recovered from the values, with a margin.
+pub fn is_invertible(ma: [F64]) -> Bool { has_distant_roots(negated(ma)) }
 
 // Whether every root of 1 - c[0] z - c[1] z² - … is beyond the margin. Scaling z moves the margin
 // to the unit circle, where the Schur-Cohn test settles it without finding the roots.
