@@ -84,7 +84,9 @@ pub fn build(
 // Fits the one order that you name. It fails with `:unstable` or `:not_converged` if that order
 // doesn't suit the series.
 pub fn fit(series: [F64], order: Order) -> Model fails Problem {
-  claim if succeeds { result.order == order }
+  claim if succeeds {
+    result.order == order and result.residuals.size == series.size - order.d
+  }
 
   needed = order.d + model.values_needed(order.p, order.q)
   if series.size < needed { fail :too_short(needed) }

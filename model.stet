@@ -42,6 +42,9 @@ pub type Model {
 }
   // This doesn't call `is_stable`, since a slip there would then change the rule too.
   claim is_stationary(@ar) and is_invertible(@ma)
+  claim @ar.size == @order.p and @ma.size == @order.q and @ends.size == @order.d
+  claim @residuals.size >= @order.p + @order.q + 4
+  claim if @order.d == 0 { @mean is not none }
 
 // Whether every root of both polynomials is further than 1.01 from the origin.
 pub fn Model.is_stable(self) -> Bool {
@@ -58,6 +61,7 @@ pub fn fit(series: Differenced, p: Size, q: Size) -> Model fails Problem {
   require series.values.size >= values_needed(p, q)
 
   claim if succeeds { result.order == Order { p, d: series.d(), q } }
+  claim if succeeds { result.residuals.size == series.values.size }
 
   order = Order { p, d: series.d(), q }
   values = series.standardized()

@@ -10,13 +10,16 @@ pub data Estimate { partials: Partials, shift: F64?, log_likelihood: F64, aicc: 
 
 // Returns none if the optimizer doesn't converge.
 pub fn estimate(values: Standard, p: Size, q: Size, needs_mean: Bool) -> Estimate? {
+  claim if result is some(found) { found.partials.ar.size == p and found.partials.ma.size == q }
+  claim if needs_mean and result is some(found) { found.shift is not none }
+
   origin = List.filled(p + q, 0.0)
 
-  // A constant series has no noise, so its mean fits it exactly.
+  // A constant series has no noise, so its mean fits it exactly. One of zeros needs no mean.
   if values.is_constant() {
     return Estimate {
       partials: partials_at(origin, p),
-      shift: 0.0,
+      shift: if needs_mean or values.center != 0.0 { 0.0 } else { none },
       log_likelihood: F64.infinity(),
       aicc: -F64.infinity(),
     }
@@ -40,6 +43,9 @@ fn partials_at(position: [F64], p: Size) -> Partials {
 // One pass over the values scores them both with a mean and without, so an order needn't be fitted
 // a second time to learn whether the mean is worth its penalty.
 fn evaluate(values: Standard, partials: Partials, needs_mean: Bool) -> Estimate {
+  claim identical(result.partials, partials)
+  claim if needs_mean { result.shift is not none }
+
   likelihood = Likelihood(partials, values.deviations)
   size = values.deviations.size
   terms = partials.ar.size + partials.ma.size

@@ -14,12 +14,16 @@ pub data Point { position: List<F64>, cost: F64 }
 
 // Returns none if it doesn't converge. The cost may be NaN or infinite where it's undefined.
 pub fn minimize(start: [F64], cost: fn([F64]) -> F64) -> Point? {
+  claim if result is some(lowest) { lowest.position.size == start.size }
+
   var point = Point { position: start, cost: cost(start) }
   var slope = try gradient(start, cost)
   var inverse_hessian = identity(start.size)
   if not point.cost.is_finite() { return none }
 
   for _ in 0..max_iterations {
+    invariant point.position.size == start.size
+
     if largest_magnitude(slope) <= flat_slope { return point }
 
     direction = inverse_hessian.map(row => -math.dot(row, slope))
@@ -42,6 +46,8 @@ pub fn minimize(start: [F64], cost: fn([F64]) -> F64) -> Point? {
 
 // Looks along a direction for a point that's lower by a fair part of what the slope promises.
 fn descend(from: Point, slope: [F64], direction: [F64], cost: fn([F64]) -> F64) -> Point? {
+  claim if result is some(lower) { lower.position.size == from.position.size }
+
   rate = math.dot(slope, direction)
   if not (rate < 0.0) { return none }
 
