@@ -1,0 +1,116 @@
+// Works out all that a model says from its coefficients alone, in the series' own units, by the
+// textbook's slow formulas. It has to share no code with the package.
+import arima { Order }
+import math
+import ../samples { all_near, arma, summed }
+
+// The weights of e[t], e[t-1], … in x[t].
+fn weights_of(ar: [F64], ma: [F64], count: Size) -> List<F64> {
+  var weights: List<F64> = [1.0]
+  for lag in 1..count {
+    var weight = ma.get(lag - 1) else 0.0
+    for back in 1..=min(ar.size, lag) { weight += ar[back - 1] * weights[lag - back] }
+    weights.push(weight)
+  }
+
+  weights
+}
+
+// The Cholesky factor of the covariance matrix of `size` values. With no root within 1.01, the
+// weights have died out well before the 2,000th.
+fn factor_of(ar: [F64], ma: [F64], size: Size) -> List<List<F64>> {
+  weights = weights_of(ar, ma, 2000)
+  covariances = List.filled_by(size, lag => math.dot(weights[lag..], weights[..2000 - lag]))
+  var rows = List<List<F64>>()
+  for i in 0..size {
+    var row = List<F64>()
+    for j in 0..i {
+      row.push((covariances[i - j] - math.dot(row, rows[j][..j])) / rows[j][j])
+    }
+
+    row.push((covariances[0] - math.dot(row, row)).sqrt())
+    rows.push(row)
+  }
+
+  rows
+}
+
+data Plain { residuals: List<F64>, log_likelihood: F64, ahead: List<F64> }
+
+const steps = 6
+
+fn plain(changes: [F64], ar: [F64], ma: [F64], mean: F64) -> Plain {
+  size = changes.size
+  factor = factor_of(ar, ma, size + steps)
+  var residuals = List<F64>(), log_determinant = 0.0
+  for at, change in changes {
+    residuals.push((change - mean - math.dot(factor[at][..at], residuals)) / factor[at][at])
+    log_determinant += 2.0 * factor[at][at].ln()
+  }
+
+  variance = math.dot(residuals, residuals) / F64(size)
+  Plain {
+    residuals,
+    log_likelihood: -0.5 * (F64(size) * ((math.tau * variance).ln() + 1.0) + log_determinant),
+    ahead: factor[size..].map(row => mean + math.dot(row[..size], residuals)),
+  }
+}
+
+// Returns the autoregression that has the same effect as `ar` and `d` passes of differencing.
+fn with_differencing(ar: [F64], d: Size) -> List<F64> {
+  var terms = copy ar
+  for _ in 0..d {
+    (same, earlier) = (terms + [0.0], [-1.0] + terms)
+    terms = List.filled_by(same.size, at => same[at] - earlier[at])
+  }
+
+  terms
+}
+
+data Sample { changes: List<F64>, series: List<F64>, order: Order, unit: F64 }
+
+// The units are far from 1, so that a number that's left in standard units stands out.
+fn each_sample() -> Sample {
+  (p, q) = each((0, 0), (2, 0), (0, 2), (1, 1), (3, 1))
+  (d, (unit, mean)) = (each(0..=2), each((5000.0, 0.0), (0.0003, 4.0)))
+  changes = arma(seed: 4, size: 60, ar: [0.6, -0.3, 0.3][..p], ma: [0.4, 0.2][..q])
+    .map(value => unit * (value + mean))
+
+  var series = copy changes
+  for _ in 0..d { series = summed([7.0 * unit] + series) }
+  Sample { changes, series, order: Order { p, d, q }, unit }
+}
+
+test "a model's residuals, noise and scores are those of its coefficients" {
+  Sample { changes, series, order, unit } = each_sample()
+  model = arima.fit(series, order)
+  expected = plain(changes, model.ar, model.ma, model.mean else 0.0)
+  expect all_near(model.residuals, expected.residuals, 1e-8 * unit)
+  expect model.log_likelihood.is_near(expected.log_likelihood, 1e-7)
+
+  terms = F64(order.p + order.q + Int(model.mean is not none))
+  squares = math.dot(expected.residuals, expected.residuals)
+  expect model.noise_deviation.is_near((squares / (60.0 - terms)).sqrt(), 1e-8 * unit)
+
+  penalty = 2.0 * (terms + 1.0) + 2.0 * (terms + 1.0) * (terms + 2.0) / (60.0 - terms - 2.0)
+  expect model.aicc.is_near(penalty - 2.0 * expected.log_likelihood, 1e-6)
+}
+
+test "a model's forecasts and intervals are those of its coefficients, on the series' scale" {
+  Sample { changes, series, order, unit } = each_sample()
+  model = arima.fit(series, order)
+  ahead = plain(changes, model.ar, model.ma, model.mean else 0.0).ahead
+  summing = with_differencing([], order.d)
+  weights = weights_of(with_differencing(model.ar, order.d), model.ma, steps)
+
+  var longer = copy series
+  for at, forecast in model.forecast(steps, confidence: 0.9) {
+    value = ahead[at] + math.dot(summing, longer.last_items(order.d).reversed())
+    longer.push(value)
+
+    error = model.noise_deviation * math.dot(weights[..at + 1], weights[..at + 1]).sqrt()
+    margin = 1.6448536269514722 * error
+    found = [forecast.value, forecast.standard_error, forecast.low, forecast.high]
+    expect all_near(found, [value, error, value - margin, value + margin], 1e-7 * unit)
+  }
+}
