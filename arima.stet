@@ -60,6 +60,13 @@ pub fn build(
     result.forecasts.size == steps and result.forecasts.all(forecast => forecast.is_finite())
   }
 
+  // The forecasts and the checks are the chosen model's own, at the caller's confidence.
+  claim if succeeds {
+    identical(result.forecasts, result.model.forecast(steps, confidence))
+  }
+
+  claim if succeeds { identical(result.checks, result.model.check_residuals()) }
+
   // The series was differenced until it first tested as steady, or a limit was reached.
   claim if succeeds {
     d = result.model.order.d

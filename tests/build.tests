@@ -10,6 +10,27 @@ test "the well-known series get the orders that R's auto.arima chooses" {
   expect arima.build(hormone, steps: 0).model.order == Order { p: 1, d: 0, q: 0 }
 }
 
+test "the report's forecasts and checks are its model's, at the confidence that was asked for" {
+  (confidence, half_width) = each((0.5, 0.67449), (0.8, 1.28155), (0.99, 2.57583))
+  report = arima.build(hormone, steps: 3, confidence: confidence)
+  expect report.forecasts == report.model.forecast(3, confidence)
+  expect report.checks == report.model.check_residuals()
+  for forecast in report.forecasts {
+    expect ((forecast.high - forecast.value) / forecast.standard_error).is_near(half_width, 1e-5)
+  }
+}
+
+test "by default p and q go up to 5, d goes up to 2, and intervals are 95%" {
+  expect Limits {} == Limits { max_p: 5, max_d: 2, max_q: 5 }
+
+  report = arima.build(summed(summed(summed(noise(seed: 1, size: 100)))), steps: 2)
+  expect report.model.order.d == 2 and not report.is_steady()
+  expect report.history.map(attempt => attempt.order.p).max() == 5
+  expect report.history.map(attempt => attempt.order.q).max() == 5
+  expect report.forecasts == report.model.forecast(2, 0.95)
+  expect report.forecasts == report.model.forecast(2)
+}
+
 test "a long lag is found even when the lags before it don't help" {
   series = arma(seed: 1, size: 400, ar: [0.3, -0.3, 0.2, -0.6], ma: [])
   expect arima.build(series, 0, Limits { max_q: 1 }).model.order == Order { p: 4, d: 0, q: 0 }
