@@ -76,6 +76,7 @@ pub fn build(
   }
 
   claim before model.fit(_, p, q) { model.fit(p: p, q: q) never called }
+  claim before model.fit(differenced, _, _) { differencing.comes_from(differenced, series) }
 
   (steady, drift_tests) = differencing.make_steady(series, limits.max_d)
   found = search.search(steady, limits)
@@ -94,6 +95,8 @@ pub fn fit(series: [F64], order: Order) -> Model fails Problem {
   claim if succeeds {
     result.order == order and result.residuals.size == series.size - order.d
   }
+
+  claim before model.fit(differenced, _, _) { differencing.comes_from(differenced, series) }
 
   needed = order.d + model.values_needed(order.p, order.q)
   if series.size < needed { fail :too_short(needed) }

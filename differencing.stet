@@ -36,6 +36,11 @@ fn Differenced.once_more(take self) -> Differenced fails Problem {
     result.d() == (old self).d() + 1 and result.values.size == old @values.size - 1
   }
 
+  claim if succeeds { identical(result.values, steps(old @values)) }
+  claim if succeeds {
+    identical(result.ends, old @ends + [(old @values)[old @values.size - 1]])
+  }
+
   values = List.filled_by(@values.size - 1, at => @values[at + 1] - @values[at])
   if values.any(value => not value.is_finite()) { fail :overflow }
   Differenced { values, ends: @ends + [@values[@values.size - 1]], rounding: 2.0 * @rounding }
@@ -58,9 +63,15 @@ pub fn difference(series: [F64], d: Size) -> Differenced fails Problem {
   require series.size >= d + fewest_values
 
   claim if succeeds { result.d() == d and result.values.size == series.size - d }
+  claim if succeeds { comes_from(result, series) }
 
   var differenced = Differenced(series)
-  for _ in 0..d { differenced = differenced.once_more() }
+  for _ in 0..d {
+    invariant comes_from(differenced, series)
+
+    differenced = differenced.once_more()
+  }
+
   differenced
 }
 
@@ -68,6 +79,7 @@ pub fn difference(series: [F64], d: Size) -> Differenced fails Problem {
 pub fn make_steady(series: [F64], max_d: Size) -> (Differenced, List<DriftTest>) fails Problem {
   claim if succeeds { result.0.d() <= max_d and result.1.size == result.0.d() + 1 }
   claim if succeeds { result.0.values.size == series.size - result.0.d() }
+  claim if succeeds { comes_from(result.0, series) }
 
   // It never differences a series that tested as steady, and stops early only for want of values.
   claim if succeeds {
@@ -80,6 +92,7 @@ pub fn make_steady(series: [F64], max_d: Size) -> (Differenced, List<DriftTest>)
 
   var differenced = Differenced(series), tests = List<DriftTest>()
   loop {
+    invariant comes_from(differenced, series)
     decreases differenced.values.size
 
     outcome = if differenced.is_constant() {
@@ -111,4 +124,25 @@ pub fn undo(ends: [F64], future: [F64]) -> List<F64> {
   }
 
   values
+}
+
+// The claims are written in these terms.
+
+// The values are the series' own differences, and the ends are where each level of it stopped.
+pub spec fn comes_from(differenced: Differenced, series: [F64]) -> Bool {
+  differenced.values.size == series.size - differenced.ends.size
+    and identical(differenced.values, after_passes(series, differenced.ends.size))
+    and every pass, end in differenced.ends {
+      identical(end, after_passes(series, pass)[series.size - pass - 1])
+    }
+}
+
+spec fn after_passes(series: [F64], passes: Int) -> [F64] {
+  claim if 0 <= passes <= series.size { result.size == series.size - passes }
+
+  if passes <= 0 { series } else { steps(after_passes(series, passes - 1)) }
+}
+
+spec fn steps(series: [F64]) -> [F64] {
+  range_list(0, max(series.size - 1, 0)).map(at => series[at + 1] - series[at])
 }

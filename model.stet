@@ -62,6 +62,7 @@ pub fn fit(series: Differenced, p: Size, q: Size) -> Model fails Problem {
 
   claim if succeeds { result.order == Order { p, d: series.d(), q } }
   claim if succeeds { result.residuals.size == series.values.size }
+  claim if succeeds { identical(result.ends, series.ends) }
 
   order = Order { p, d: series.d(), q }
   values = series.standardized()

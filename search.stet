@@ -34,6 +34,7 @@ pub type Search { pub readonly best: Model, pub readonly history: List<Attempt> 
 pub fn search(series: Differenced, limits: Limits) -> Search fails Problem {
   // This is about the fitting itself, and not just what the history says of it.
   claim before fit(_, p, q) { fit(p: p, q: q) never called }
+  claim before fit(fitted, _, _) { identical(fitted, series) }
   claim if succeeds { is_within(result, series, limits) }
   claim if succeeds and not series.is_constant() { has_tried_neighbors(result, series, limits) }
 
@@ -60,6 +61,7 @@ fn Search.walk(edit self, series: Differenced, limits: Limits, starts: [(Int, In
   proved require is_within(self, series, limits)
 
   claim is_within(self, series, limits) and keeps_orders(old @history, @history)
+  claim before fit(fitted, _, _) { identical(fitted, series) }
   claim before fit(_, p, q) {
     not has_tried(old @history, p, q) and fit(p: p, q: q) never called
   }
@@ -103,6 +105,7 @@ fn Search.attempt(edit self, series: Differenced, limits: Limits, pairs: [(Int, 
   proved require is_within(self, series, limits)
 
   claim is_within(self, series, limits) and keeps_orders(old @history, @history)
+  claim before fit(fitted, _, _) { identical(fitted, series) }
   claim before fit(_, p, q) {
     not has_tried(old @history, p, q) and fit(p: p, q: q) never called
   }
