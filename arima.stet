@@ -60,6 +60,16 @@ pub fn build(
     result.forecasts.size == steps and result.forecasts.all(forecast => forecast.is_finite())
   }
 
+  // The history is a true record of the fits. The model is one of those, and none scored better.
+  claim if succeeds {
+    search.has_every_fit(result.history) and result.history.size == model.fit.calls.size
+  }
+
+  claim if succeeds { search.was_fitted(result.model) }
+  claim if succeeds {
+    every model.fit(_, _, _) returned other { result.model.aicc <= other.aicc }
+  }
+
   // The forecasts and the checks are the chosen model's own, at the caller's confidence.
   claim if succeeds {
     identical(result.forecasts, result.model.forecast(steps, confidence))

@@ -64,6 +64,11 @@ pub fn fit(series: Differenced, p: Size, q: Size) -> Model fails Problem {
   claim if succeeds { result.residuals.size == series.values.size }
   claim if succeeds { identical(result.ends, series.ends) }
 
+  // A fit is refused for its true reason, and one that's stable is never called unstable.
+  claim (fails :not_converged) == (estimate returned none)
+  claim (fails :unstable)
+    == any estimate(_, _, _, _) returned some(best) { not best.partials.process().is_stable() }
+
   order = Order { p, d: series.d(), q }
   values = series.standardized()
 

@@ -35,6 +35,11 @@ pub fn search(series: Differenced, limits: Limits) -> Search fails Problem {
   // This is about the fitting itself, and not just what the history says of it.
   claim before fit(_, p, q) { fit(p: p, q: q) never called }
   claim before fit(fitted, _, _) { identical(fitted, series) }
+  claim if succeeds {
+    has_every_fit(result.history) and result.history.size == fit.calls.size
+  }
+
+  claim if succeeds { was_fitted(result.best) }
   claim if succeeds { is_within(result, series, limits) }
   claim if succeeds and not series.is_constant() { has_tried_neighbors(result, series, limits) }
 
@@ -60,19 +65,23 @@ fn Search.new(take first: Model) -> Search {
 fn Search.walk(edit self, series: Differenced, limits: Limits, starts: [(Int, Int)]) fails Problem {
   proved require is_within(self, series, limits)
 
-  claim is_within(self, series, limits) and keeps_orders(old @history, @history)
+  claim is_within(self, series, limits) and keeps_attempts(old @history, @history)
   claim before fit(fitted, _, _) { identical(fitted, series) }
   claim before fit(_, p, q) {
     not has_tried(old @history, p, q) and fit(p: p, q: q) never called
   }
 
+  claim if succeeds { @history.size == old @history.size + fit.calls.size }
+  claim identical(@best, old @best) or was_fitted(@best)
   claim if succeeds {
     has_every_fit(@history) and has_tried_neighbors(self, series, limits)
   }
 
   @attempt(series, limits, starts)
   loop {
-    invariant is_within(self, series, limits) and keeps_orders(old @history, @history)
+    invariant is_within(self, series, limits) and keeps_attempts(old @history, @history)
+    invariant @history.size == old @history.size + fit.calls.size
+    invariant identical(@best, old @best) or was_fitted(@best)
     invariant has_every_fit(@history)
 
     center = @best.order
@@ -104,18 +113,22 @@ fn Search.attempt(edit self, series: Differenced, limits: Limits, pairs: [(Int, 
     fails Problem {
   proved require is_within(self, series, limits)
 
-  claim is_within(self, series, limits) and keeps_orders(old @history, @history)
+  claim is_within(self, series, limits) and keeps_attempts(old @history, @history)
   claim before fit(fitted, _, _) { identical(fitted, series) }
   claim before fit(_, p, q) {
     not has_tried(old @history, p, q) and fit(p: p, q: q) never called
   }
 
+  claim if succeeds { @history.size == old @history.size + fit.calls.size }
+  claim identical(@best, old @best) or was_fitted(@best)
   claim if succeeds {
     has_every_fit(@history) and has_tried_all(@history, pairs, series, limits)
   }
 
   for at, (p, q) in pairs {
-    invariant is_within(self, series, limits) and keeps_orders(old @history, @history)
+    invariant is_within(self, series, limits) and keeps_attempts(old @history, @history)
+    invariant @history.size == old @history.size + fit.calls.size
+    invariant identical(@best, old @best) or was_fitted(@best)
     invariant has_every_fit(@history) and has_tried_all(@history, pairs[..at], series, limits)
 
     if not (0 <= p <= limits.max_p and 0 <= q <= limits.max_q) { continue }
@@ -200,11 +213,35 @@ spec fn has_tried(history: [Attempt], p: Int, q: Int) -> Bool {
   any attempt in history { attempt.order.p == p and attempt.order.q == q }
 }
 
-spec fn keeps_orders(earlier: [Attempt], later: [Attempt]) -> Bool {
-  earlier.size <= later.size and every at, attempt in earlier { later[at].order == attempt.order }
+spec fn keeps_attempts(earlier: [Attempt], later: [Attempt]) -> Bool {
+  earlier.size <= later.size and every at, attempt in earlier { identical(later[at], attempt) }
 }
 
-spec fn has_every_fit(history: [Attempt]) -> Bool {
-  (every fit(_, p, q) returned _ { has_tried(history, p, q) })
-    and every fit(_, p, q) failed _ { has_tried(history, p, q) }
+// Each fit so far is in the history, with its own score or its own reason for having none.
+pub spec fn has_every_fit(history: [Attempt]) -> Bool {
+  (every fit(_, p, q) returned fitted {
+    any attempt in history {
+      attempt.order.p == p
+        and attempt.order.q == q
+        and attempt.outcome is :scored(aicc)
+        and aicc == fitted.aicc
+    }
+  })
+    and every fit(_, p, q) failed problem {
+      any attempt in history {
+        attempt.order.p == p and attempt.order.q == q and is_reason(attempt.outcome, problem)
+      }
+    }
+}
+
+spec fn is_reason(outcome: Outcome, problem: Problem) -> Bool {
+  match outcome {
+    :scored(_) => false
+    :unstable => problem is :unstable
+    :not_converged => problem is :not_converged
+  }
+}
+
+pub spec fn was_fitted(best: Model) -> Bool {
+  any fit(_, _, _) returned fitted { identical(fitted, best) }
 }

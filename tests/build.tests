@@ -56,6 +56,23 @@ test "an unstable fit is recorded and passed over, however well it would score" 
   expect not report.is_steady() and not report.checks.looks_like_noise
 }
 
+// A perfect cycle's likelihood has no maximum.
+test "a fit that doesn't converge is recorded as that, and passed over" {
+  cycle = List.filled_by(60, at => F64(at % 3))
+  order = Order { p: 5, d: 0, q: 0 }
+  expect arima.fit(cycle, order) fails :not_converged
+
+  report = arima.build(cycle, steps: 1)
+  expect report.history.has(arima.Attempt { order, outcome: :not_converged })
+  expect report.model.order != order
+}
+
+test "a series whose noise overflows is refused" {
+  series = [1.7e308, -1.7e308, 1.7e308, -1.7e308]
+  expect arima.fit(series, Order { p: 0, d: 0, q: 0 }) fails :overflow
+  expect arima.build(series, steps: 0) fails :overflow
+}
+
 test "a trend under heavy noise is carried on" {
   shocks = noise(seed: each(1..=3), size: 100)
   report = arima.build(List.filled_by(100, at => 0.2 * F64(at) + shocks[at]), steps: 50)
