@@ -47,6 +47,7 @@ pub fn build(
 ) -> Report fails Problem {
   claim if succeeds { search.has_no_repeats(result.history) }
   claim if succeeds { search.is_best_of(result.model, result.history) }
+  claim if succeeds { search.beats_earlier_fits(result.model, result.history) }
   claim if succeeds {
     every attempt in result.history {
       attempt.order.d == result.model.order.d
@@ -68,6 +69,15 @@ pub fn build(
   claim if succeeds { search.was_fitted(result.model) }
   claim if succeeds {
     every model.fit(_, _, _) returned other { result.model.aicc <= other.aicc }
+  }
+
+  // The search went as far as the caller's limits let it.
+  claim if succeeds {
+    any differencing.make_steady(_, _) returned (steady, _) {
+      steady.is_constant()
+        or (search.has_tried_starts(result.history, steady, limits)
+          and search.has_tried_neighbors(result.history, result.model.order, steady, limits))
+    }
   }
 
   // The forecasts and the checks are the chosen model's own, at the caller's confidence.

@@ -30,6 +30,7 @@ pub type Search { pub readonly best: Model, pub readonly history: List<Attempt> 
   claim has_no_repeats(@history)
   claim every attempt in @history { attempt.order.d == @best.order.d }
   claim is_best_of(@best, @history)
+  claim beats_earlier_fits(@best, @history)
 
 pub fn search(series: Differenced, limits: Limits) -> Search fails Problem {
   // This is about the fitting itself, and not just what the history says of it.
@@ -41,7 +42,13 @@ pub fn search(series: Differenced, limits: Limits) -> Search fails Problem {
 
   claim if succeeds { was_fitted(result.best) }
   claim if succeeds { is_within(result, series, limits) }
-  claim if succeeds and not series.is_constant() { has_tried_neighbors(result, series, limits) }
+  claim if succeeds and not series.is_constant() {
+    has_tried_neighbors(result.history, result.best.order, series, limits)
+  }
+
+  claim if succeeds and not series.is_constant() {
+    has_tried_starts(result.history, series, limits)
+  }
 
   // White noise has no coefficients to diverge or be unstable, so there's always a best model.
   var state = Search(fit(series, 0, 0))
@@ -74,15 +81,17 @@ fn Search.walk(edit self, series: Differenced, limits: Limits, starts: [(Int, In
   claim if succeeds { @history.size == old @history.size + fit.calls.size }
   claim identical(@best, old @best) or was_fitted(@best)
   claim if succeeds {
-    has_every_fit(@history) and has_tried_neighbors(self, series, limits)
+    has_every_fit(@history) and has_tried_neighbors(@history, @best.order, series, limits)
   }
+
+  claim if succeeds { has_tried_all(@history, starts, series, limits) }
 
   @attempt(series, limits, starts)
   loop {
     invariant is_within(self, series, limits) and keeps_attempts(old @history, @history)
     invariant @history.size == old @history.size + fit.calls.size
     invariant identical(@best, old @best) or was_fitted(@best)
-    invariant has_every_fit(@history)
+    invariant has_every_fit(@history) and has_tried_all(@history, starts, series, limits)
 
     center = @best.order
     @attempt(series, limits, neighborhood(center.p, center.q))
@@ -180,18 +189,42 @@ pub spec fn is_best_of(best: Model, history: [Attempt]) -> Bool {
     }
 }
 
+// The model scored strictly better than all those before it, so a tie went to the earlier fit.
+pub spec fn beats_earlier_fits(best: Model, history: [Attempt]) -> Bool {
+  every at, attempt in history {
+    if attempt.order == best.order {
+      every earlier in 0..at {
+        if history[earlier].outcome is :scored(aicc) { best.aicc < aicc }
+      }
+    }
+  }
+}
+
 spec fn is_within(state: Search, series: Differenced, limits: Limits) -> Bool {
   state.best.order.d == series.d() and every attempt in state.history {
     attempt.order.p <= limits.max_p and attempt.order.q <= limits.max_q
   }
 }
 
-spec fn has_tried_neighbors(state: Search, series: Differenced, limits: Limits) -> Bool {
-  every p in state.best.order.p - 1..=state.best.order.p + 1 {
-    every q in state.best.order.q - 1..=state.best.order.q + 1 {
-      if is_allowed(p, q, series, limits) { has_tried(state.history, p, q) }
-    }
+pub spec fn has_tried_neighbors(
+  history: [Attempt],
+  center: Order,
+  series: Differenced,
+  limits: Limits,
+) -> Bool {
+  every p in center.p - 1..=center.p + 1 {
+    every q in center.q - 1..=center.q + 1 { is_covered(history, p, q, series, limits) }
   }
+}
+
+// The four starting points and the two long lags were tried, if the series has room for them.
+pub spec fn has_tried_starts(history: [Attempt], series: Differenced, limits: Limits) -> Bool {
+  has_tried(history, 0, 0)
+    and is_covered(history, 1, 0, series, limits)
+    and is_covered(history, 0, 1, series, limits)
+    and is_covered(history, min(limits.max_p, 2), min(limits.max_q, 2), series, limits)
+    and is_covered(history, min(limits.max_p, 12), 0, series, limits)
+    and is_covered(history, 0, min(limits.max_q, 12), series, limits)
 }
 
 spec fn has_tried_all(
@@ -200,13 +233,20 @@ spec fn has_tried_all(
   series: Differenced,
   limits: Limits,
 ) -> Bool {
-  every pair in pairs {
-    if is_allowed(pair.0, pair.1, series, limits) { has_tried(history, pair.0, pair.1) }
-  }
+  every pair in pairs { is_covered(history, pair.0, pair.1, series, limits) }
 }
 
-spec fn is_allowed(p: Int, q: Int, series: Differenced, limits: Limits) -> Bool {
-  0 <= p <= limits.max_p and 0 <= q <= limits.max_q and p + q + 4 <= series.values.size
+// The order was tried, unless the limits or the series' length rule it out.
+spec fn is_covered(
+  history: [Attempt],
+  p: Int,
+  q: Int,
+  series: Differenced,
+  limits: Limits,
+) -> Bool {
+  if 0 <= p <= limits.max_p and 0 <= q <= limits.max_q and p + q + 4 <= series.values.size {
+    has_tried(history, p, q)
+  }
 }
 
 spec fn has_tried(history: [Attempt], p: Int, q: Int) -> Bool {
