@@ -45,6 +45,7 @@ pub fn build(
   limits: Limits = Limits {},
   confidence: Confidence = 0.95,
 ) -> Report fails Problem {
+  claim terminates
   claim if succeeds { search.has_no_repeats(result.history) }
   claim if succeeds { search.is_best_of(result.model, result.history) }
   claim if succeeds { search.beats_earlier_fits(result.model, result.history) }

@@ -92,10 +92,13 @@ fn Search.walk(edit self, series: Differenced, limits: Limits, starts: [(Int, In
     invariant @history.size == old @history.size + fit.calls.size
     invariant identical(@best, old @best) or was_fitted(@best)
     invariant has_every_fit(@history) and has_tried_all(@history, starts, series, limits)
+    decreases order_count(limits) - @history.size
 
     center = @best.order
+    proof orders_run_out(self, series, limits)
     @attempt(series, limits, neighborhood(center.p, center.q))
     if @best.order == center { return }
+    proof orders_run_out(self, series, limits)
   }
 }
 
@@ -171,7 +174,23 @@ fn is_better(candidate: Model, best: Model) -> Bool {
   candidate.aicc < best.aicc
 }
 
+// Each attempt has its own cell in the grid of orders, so there are no more attempts than cells.
+proof fn orders_run_out(state: Search, series: Differenced, limits: Limits) {
+  require is_within(state, series, limits)
+
+  claim state.history.size <= order_count(limits)
+
+  pigeonhole_in_range(
+    state.history,
+    attempt => attempt.order.p * (limits.max_q + 1) + attempt.order.q,
+    0,
+    order_count(limits),
+  )
+}
+
 // The claims are written in these terms.
+
+pub spec fn order_count(limits: Limits) -> Int { (limits.max_p + 1) * (limits.max_q + 1) }
 
 pub spec fn has_no_repeats(history: [Attempt]) -> Bool {
   every i in 0..history.size {
