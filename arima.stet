@@ -59,7 +59,8 @@ pub fn build(
   }
 
   claim if succeeds {
-    result.forecasts.size == steps and result.forecasts.all(forecast => forecast.is_finite())
+    result.forecasts.size == steps
+      and result.forecasts.all(forecast => model.has_only_numbers(forecast))
   }
 
   // The history is a true record of the fits. The model is one of those, and none scored better.

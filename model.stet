@@ -123,7 +123,7 @@ pub fn Forecast.is_finite(self) -> Bool {
 pub fn Model.forecast(self, steps: Size, confidence: Confidence = 0.95) -> List<Forecast>
     fails Problem {
   claim if succeeds {
-    result.size == steps and result.all(forecast => forecast.is_finite())
+    result.size == steps and result.all(forecast => has_only_numbers(forecast))
   }
 
   var centered = copy @ahead.first_items(steps)
@@ -145,4 +145,12 @@ pub fn Model.forecast(self, steps: Size, confidence: Confidence = 0.95) -> List<
   }
 
   forecasts
+}
+
+// The claims use this and not `Forecast.is_finite`, so that a slip there can't change them.
+pub spec fn has_only_numbers(forecast: Forecast) -> Bool {
+  forecast.value.is_finite()
+    and forecast.standard_error.is_finite()
+    and forecast.low.is_finite()
+    and forecast.high.is_finite()
 }

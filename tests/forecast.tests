@@ -54,3 +54,27 @@ test "a forecast that would overflow is refused" {
   expect model.forecast(8).size == 8
   expect model.forecast(9) fails :overflow
 }
+
+test "a forecast is refused even if only one end of its interval would overflow" {
+  sign = each(1.0, -1.0)
+  model = arima.fit([1.7e308, 1.0e308, 1.7e308, 1.0e308].map(value => sign * value), Order {
+    p: 0,
+    d: 0,
+    q: 0,
+  })
+
+  expect model.forecast(1, confidence: 0.5).size == 1
+  expect model.forecast(1, confidence: 0.95) fails :overflow
+}
+
+test "a change of units changes the forecasts by just as much" {
+  (series, unit) = (each(hormone, users), each(1e-200, 0.37, -1.0, 1e200))
+  plain = arima.build(series, steps: 5)
+  moved = arima.build(series.map(value => unit * (value + 50.0)), steps: 5)
+  expect moved.model.order == plain.model.order
+  for at, forecast in moved.forecasts {
+    expected = plain.forecasts[at]
+    expect (forecast.value / unit - 50.0).is_near(expected.value, 1e-3)
+    expect (forecast.standard_error / unit.abs()).is_near(expected.standard_error, 1e-3)
+  }
+}
