@@ -2,6 +2,9 @@
 
 pub module
 
+// The claims say nothing of a call that panics, so none may.
+must not panic
+
 // `changes` is the series after it was differenced `starts.size` times. Each pass loses the first
 // value of what it was given, and `starts` keeps those, in the order of the passes.
 pub data Differenced { starts: List<Int>, changes: List<Int> }
