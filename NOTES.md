@@ -22,8 +22,10 @@
 - A series needs p + d + q + 4 values. The search skips orders that need more.
 - A NaN or an infinity in the series is refused, with its index. So is a series so large that a
   difference, a fit or a forecast overflows.
-- The drift test and the Ljung-Box test are both at 5%. Ljung-Box looks at one lag for each five
-  residuals, up to 24, and at no fewer than p + q + 3.
+- The drift test is at 5%, so n values drift if their KPSS statistic is over 0.463. It looks at
+  3 √n / 13 lags, rounded down.
+- The Ljung-Box test is at 5% too. It looks at one lag for each five residuals, up to 24, and at no
+  fewer than p + q + 3.
 - With d = 0 a model always has a mean. Otherwise it has one only if that lowers its AICc, which is
   settled within the order's one fit.
 - The search starts from (p, q) = (0, 0), (1, 0), (0, 1) and (2, 2), or as near that as the limits

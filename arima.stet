@@ -97,6 +97,10 @@ pub fn build(
       and (result.drift_tests[d].is_steady or d == limits.max_d or series.size - d == 4)
   }
 
+  claim if succeeds {
+    result.is_steady() == result.drift_tests[result.model.order.d].is_steady
+  }
+
   claim before model.fit(_, p, q) { model.fit(p: p, q: q) never called }
   claim before model.fit(differenced, _, _) { differencing.comes_from(differenced, series) }
 

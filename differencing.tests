@@ -1,4 +1,4 @@
-import ./samples { noise, summed }
+import ./samples { all_near, noise, summed }
 
 fn passes(series: [F64], max_d: Size = 5) -> Size { make_steady(series, max_d).0.d() }
 
@@ -12,6 +12,14 @@ test "a series is differenced as often as it was summed" {
 test "the limit stops it, and the last test says that the series still drifts" {
   (differenced, tests) = make_steady(summed(summed(noise(seed: 1, size: 300))), max_d: 1)
   expect differenced.d() == 1 and tests.map(each => each.is_steady) == [false, false]
+}
+
+test "each test is of the series as it was before that pass" {
+  steady = noise(seed: 1, size: 300)
+  (_, tests) = make_steady(summed(summed(steady)), max_d: 5)
+  levels = [summed(summed(steady)), summed(steady)[1..], steady[2..]]
+  expected = levels.map(level => test_for_drift(level).statistic)
+  expect all_near(tests.map(each => each.statistic), expected, 1e-9)
 }
 
 test "rounding isn't mistaken for drift or noise" {

@@ -11,6 +11,8 @@ pub data DriftTest { statistic: F64, is_steady: Bool }
 pub fn test_for_drift(values: [F64]) -> DriftTest {
   require not values.is_empty()
 
+  claim result.is_steady == (result.statistic <= 0.463)
+
   // This is the number of lags that the Hyndman-Khandakar procedure uses.
   statistic = kpss(standardize(values).deviations, lags: (9 * values.size).isqrt() / 13)
   DriftTest { statistic, is_steady: statistic <= critical_value }

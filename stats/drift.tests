@@ -22,6 +22,33 @@ test "the statistic is the paper's" {
   expect kpss(deviations, lags).is_near(plain_kpss(deviations, lags), 1e-12)
 }
 
+fn deviations_of(values: [F64]) -> List<F64> {
+  mean = values.sum() / F64(values.size)
+  values.map(value => value - mean)
+}
+
+// The sizes are on both sides of each step in 3 √size / 13, rounded down.
+test "the number of lags grows with the square root of the size" {
+  (size, lags) =
+    each((4, 0), (18, 0), (19, 1), (75, 1), (76, 2), (168, 2), (169, 3), (300, 3), (301, 4))
+  values = samples.noise(seed: 1, size)
+  expect test_for_drift(values).statistic.is_near(plain_kpss(deviations_of(values), lags), 1e-12)
+}
+
+test "a growing trend counts as drift once the statistic passes the paper's 0.463" {
+  shocks = samples.noise(seed: 1, size: 30)
+  var just_under = 0, just_over = 0
+  for step in 0..1000 {
+    values = List.filled_by(30, at => shocks[at] + F64(at * step) / 10_000.0)
+    statistic = plain_kpss(deviations_of(values), lags: 1)
+    expect test_for_drift(values).is_steady == (statistic <= 0.463)
+    just_under += Int(0.461 < statistic <= 0.463)
+    just_over += Int(0.463 < statistic < 0.465)
+  }
+
+  expect just_under > 0 and just_over > 0
+}
+
 test "about one steady series in twenty is thought to drift" {
   var alarms = 0
   for seed in 0..1000 {
