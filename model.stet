@@ -106,7 +106,11 @@ pub fn fit(series: Differenced, p: Size, q: Size) -> Model fails Problem {
 }
 
 // Tests the residuals for autocorrelation that the model has left unexplained.
-pub fn Model.check_residuals(self) -> NoiseChecks { check_noise(@residuals, @ar.size + @ma.size) }
+pub fn Model.check_residuals(self) -> NoiseChecks {
+  claim identical(result, check_noise(@residuals, @order.p + @order.q))
+
+  check_noise(@residuals, @ar.size + @ma.size)
+}
 
 // The chance that an interval should have of holding the true value, such as 0.95.
 pub type Confidence = F64 where 0.0 < it < 1.0

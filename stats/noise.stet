@@ -25,6 +25,10 @@ pub data NoiseChecks {
 pub fn check_noise(residuals: [F64], terms: Int) -> NoiseChecks {
   require 0 <= terms <= residuals.size - 4
 
+  claim result.autocorrelations.size == max(min(24, residuals.size / 5), terms + 3)
+  claim result.degrees_of_freedom == result.autocorrelations.size - terms
+  claim result.looks_like_noise == (result.p_value >= 0.05)
+
   size = residuals.size
   lags = max(min(usual_lags, size / 5), terms + 3)
   autocorrelations = autocorrelations_of(residuals, lags)

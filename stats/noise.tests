@@ -11,6 +11,55 @@ test "a small case agrees with working it out by hand" {
   expect checks.bound.is_near(0.98, 1e-4)
 }
 
+test "it takes a lag for each five residuals, up to 24, and leaves three degrees of freedom" {
+  (size, terms, lags) = each(
+    (4, 0, 3),
+    (19, 0, 3),
+    (20, 0, 4),
+    (54, 2, 10),
+    (55, 2, 11),
+    (55, 9, 12),
+    (119, 0, 23),
+    (120, 0, 24),
+    (500, 0, 24),
+    (500, 22, 25),
+  )
+  checks = check_noise(noise(seed: 1, size), terms)
+  expect checks.autocorrelations.size == lags and checks.degrees_of_freedom == lags - terms
+}
+
+// The statistic as Ljung and Box define it.
+fn plain_statistic(values: [F64], lags: Size) -> F64 {
+  size = F64(values.size)
+  mean = values.sum() / size
+  squares = values.sum(value => (value - mean).powi(2))
+  var total = 0.0
+  for lag in 1..=lags {
+    var products = 0.0
+    for at in lag..values.size { products += (values[at] - mean) * (values[at - lag] - mean) }
+    total += (products / squares).powi(2) / (size - F64(lag))
+  }
+
+  size * (size + 2.0) * total
+}
+
+// Ten lags less three terms leave seven degrees of freedom, whose 5% point is 14.06714.
+test "a growing pattern fails once the statistic passes the tables' 5% point" {
+  shocks = noise(seed: 1, size: 50)
+  var just_under = 0, just_over = 0
+  for step in 0..1000 {
+    values = List.filled_by(50, at => shocks[at] + F64(at % 2 * step) / 500.0)
+    statistic = plain_statistic(values, lags: 10)
+    checks = check_noise(values, terms: 3)
+    expect checks.statistic.is_near(statistic, 1e-9)
+    expect checks.looks_like_noise == (statistic <= 14.06714)
+    just_under += Int(13.9 < statistic <= 14.06714)
+    just_over += Int(14.06714 < statistic < 14.2)
+  }
+
+  expect just_under > 0 and just_over > 0
+}
+
 // On 200 values, the Ljung-Box test is known to overshoot its 5% a little, at about 6.7%.
 test "noise seldom fails" {
   var alarms = 0
