@@ -6,6 +6,7 @@ import ./standard { largest_magnitude }
 const max_iterations = 500
 const derivative_step = 1e-5
 const flat_slope = 1e-6
+const nudge = 0.05
 
 // A longer step could leap over the minimum to a plateau beyond it, and stall there.
 const longest_step = 0.5
@@ -16,8 +17,16 @@ pub data Point { position: List<F64>, cost: F64 }
 pub fn minimize(start: [F64], cost: fn([F64]) -> F64) -> Point? {
   claim if result is some(lowest) { lowest.position.size == start.size }
 
-  var point = Point { position: start, cost: cost(start) }
-  var slope = try gradient(start, cost)
+  var first = copy start, slope = try gradient(start, cost)
+
+  // Level ground may be a hilltop or a saddle, and no slope would lead off it. The nudges differ so
+  // that they can't cancel.
+  if slope.any(part => part.abs() <= flat_slope) {
+    first = List.filled_by(start.size, at => start[at] + nudge / F64(at + 1))
+    slope = try gradient(first, cost)
+  }
+
+  var point = Point { position: first, cost: cost(first) }
   var inverse_hessian = identity(start.size)
   if not point.cost.is_finite() { return none }
 

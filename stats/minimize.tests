@@ -17,6 +17,15 @@ test "it gets off a gentle hilltop" {
   expect found.position[0].is_near(math.pi, 1e-2)
 }
 
+test "it doesn't stay on a hilltop or a saddle that it starts on" {
+  hill = minimize([0.0], at => at[0].cos()) else panic("it didn't converge")
+  expect hill.cost.is_near(-1.0, 1e-9)
+
+  saddle =
+    minimize([0.0, 0.0], at => (at[0] - 1.0).powi(2) + at[1].cos()) else panic("it didn't converge")
+  expect saddle.cost.is_near(-1.0, 1e-9)
+}
+
 test "it says when there's no minimum" {
   expect minimize([0.0], at => at[0]) is none
   expect minimize([0.0], _ => F64.nan()) is none

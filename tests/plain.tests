@@ -114,3 +114,36 @@ test "a model's forecasts and intervals are those of its coefficients, on the se
     expect all_near(found, [value, error, value - margin, value + margin], 1e-7 * unit)
   }
 }
+
+// Whether a small change to any one coefficient, or to the mean, makes the series less likely.
+fn is_at_a_peak(model: arima.Model, changes: [F64], unit: F64) -> Bool {
+  p = model.ar.size
+  terms = model.ar + model.ma + if model.mean is some(mean) { [mean / unit] } else { [] }
+  for at in 0..terms.size {
+    for nudge in [-1e-3, 1e-3] {
+      var moved = copy terms
+      moved[at] += nudge
+      mean = if model.mean is none { 0.0 } else { unit * moved[terms.size - 1] }
+      nearby = plain(changes, moved[..p], moved[p..p + model.ma.size], mean)
+      if nearby.log_likelihood >= model.log_likelihood { return false }
+    }
+  }
+
+  true
+}
+
+test "a fit is at a peak of the likelihood" {
+  Sample { changes, series, order, unit } = each_sample()
+  expect is_at_a_peak(arima.fit(series, order), changes, unit)
+}
+
+// A price that never moves two days running has no correlation at all between one change and the
+// next, so the likelihood is level where the optimizer starts.
+test "a fit gets to a peak even if it starts where the likelihood is level" {
+  changes: List<F64> = [
+    0, 2, 0, -3, 0, 1, 0, -1, 0, 0, 0, 3, 0, -2, 0, 1, 0, 1, 0, -2, 0, 2, 0, -2, 0,
+  ]
+  (p, q) = each((0, 1), (1, 0), (2, 0), (2, 1))
+  model = arima.fit(summed([100.0] + changes), Order { p, d: 1, q })
+  expect is_at_a_peak(model, changes, 1.0)
+}
