@@ -8,6 +8,8 @@
   its checks say so. The spec chooses by penalized likelihood alone.
 - **What's an unstable fit?** One with an autoregressive or moving-average root no further than 1.01
   from the origin. An optimizer only nears the unit circle, so an exact test would refuse nothing.
+- **Does a fit have to find the highest peak of the likelihood?** It climbs from one starting point,
+  and can stop at a lower peak. More starts would multiply the time that a search takes.
 - **Are seasonal models wanted?** The spec names none, so there are none.
 
 ## Rules that must always hold
@@ -34,5 +36,6 @@
   one is better. A tie goes to the order that was fitted first.
 - A fit that hasn't converged after 500 iterations is recorded as such, and isn't chosen.
 - A series that's constant after differencing, apart from rounding, is an exact fit. Its AICc is
-  minus infinity, its intervals have no width, and no other order is tried.
+  minus infinity, its intervals have no width, and no other order is tried. If d > 0 and that
+  constant is 0, it has no mean.
 - Intervals assume normal noise, and leave out the uncertainty in the coefficients and the mean.

@@ -1,7 +1,7 @@
 # arima
 A Stet package that chooses and fits an ARIMA model for a series of evenly spaced values. It
-differences the series until a KPSS test finds no drift, fits neighboring orders by exact maximum
-likelihood, and keeps the stable one with the lowest AICc.
+differences the series until a KPSS test finds no drift, fits neighboring orders by climbing to a
+peak of the exact likelihood, and keeps the stable one with the lowest AICc.
 
 Add it to a program with `stet add PATH/TO/THIS/FOLDER local/arima`.
 
@@ -42,6 +42,10 @@ demo/main.stet is a longer example, which prints the whole report.
 even if it's a poor one. There are no seasonal terms or gaps, and the search is local, so it can miss
 a better order elsewhere. A perfect cycle or exponential growth can't be modeled well, since its best
 fit is unstable.
+
+**A fit can stop at a local maximum of the likelihood,** and nothing in the report says so. In trials,
+about one fit in a hundred was less likely than the same order with one term fewer, once by 10.6 in
+log-likelihood. Such an order scores worse than it deserves, so the search may pass it over.
 
 With the default limits, 1,000 values take about 50 ms, and a million took half a minute.
 

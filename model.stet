@@ -56,7 +56,7 @@ pub fn Model.is_stable(self) -> Bool {
 // How many values a differenced series needs for these orders.
 pub fn values_needed(p: Size, q: Size) -> Int { p + q + fewest_values }
 
-// Fits by exact maximum likelihood.
+// Climbs to a peak of the exact likelihood, which isn't always the highest one.
 pub fn fit(series: Differenced, p: Size, q: Size) -> Model fails Problem {
   require series.values.size >= values_needed(p, q)
 

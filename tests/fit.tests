@@ -31,6 +31,31 @@ test "it recovers the process that made a series" {
   expect all_near([model.mean else 0.0, model.noise_deviation], [2.0, 3.0], 0.5)
 }
 
+// An order's highest peak is at least as high as that of any order with a term fewer. A fit climbs
+// the nearest peak, so it can fall short, and this keeps that rare.
+test "an extra term seldom makes a fit less likely" {
+  set_time_limit(120s)
+
+  var pairs = 0, shortfalls = 0
+  for seed in 0..60 {
+    series = arma(seed, size: 100, ar: [0.5], ma: [0.3])
+    var likelihoods = Map<(Int, Int), F64>()
+    for p in 0..=2 {
+      for q in 0..=2 {
+        model = arima.fit(series, Order { p, d: 0, q }) catch :unstable { continue }
+        likelihoods[(p, q)] = model.log_likelihood
+        for smaller in [(p - 1, q), (p, q - 1)] {
+          floor = likelihoods.get(smaller) else continue
+          pairs += 1
+          shortfalls += Int(model.log_likelihood < floor - 1e-6)
+        }
+      }
+    }
+  }
+
+  expect pairs > 600 and shortfalls * 100 <= pairs
+}
+
 test "the units and the level don't change the coefficients" {
   order = Order { p: 1, d: 0, q: 1 }
   (unit, level) = each((1e-300, 0.0), (1e300, 0.0), (-1.0, 1e9))
