@@ -35,6 +35,21 @@ test "small changes on a high level aren't mistaken for rounding" {
   expect not Differenced([1e15, 1e15 + 1.0, 1e15, 1e15]).is_constant()
 }
 
+// Near 1, neighboring floats are one epsilon apart. A blip's second differences are up to twice it.
+test "rounding explains a gap of two epsilons, and twice as much after each pass" {
+  (d, largest) = each((0, 2), (1, 4), (2, 4))
+  for gap in 1..=9 {
+    series = [1.0, 1.0, 1.0, 1.0 + F64(gap) * F64.epsilon(), 1.0, 1.0]
+    expect difference(series, d).is_constant() == (gap <= largest)
+  }
+}
+
+test "a trend that's no more than rounding isn't drift" {
+  series = List.filled(20, 1.0) + List.filled(20, 1.0 + F64.epsilon())
+  expect not test_for_drift(series).is_steady
+  expect passes(series) == 0
+}
+
 test "a series that can't be used is refused" {
   expect passes([1.0, 2.0, 3.0]) fails :too_short(4)
   expect passes([1.0, each(F64.nan(), F64.infinity()), 3.0, 4.0]) fails :not_finite(1)

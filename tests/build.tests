@@ -86,6 +86,15 @@ test "a series with no noise needs only one fit" {
   expect report.forecasts[0].low == next and report.forecasts[0].high == next
 }
 
+test "a line whose steps differ only by rounding is an exact fit" {
+  report = arima.build(List.filled_by(200, at => 1000.3 + 0.1 * F64(at)), steps: 1)
+  expect report.history.size == 1 and report.model.order == Order { p: 0, d: 1, q: 0 }
+  expect report.model.aicc == -F64.infinity() and report.checks.looks_like_noise
+
+  forecast = report.forecasts[0]
+  expect forecast.value.is_near(1020.3, 1e-9) and forecast.low == forecast.high
+}
+
 test "a short series only gets the orders that it has room for" {
   expect arima.build([1.0, 5.0, 2.0, 4.0], steps: 1).history.size == 1
   expect arima.build([1.0, 5.0, 2.0], steps: 1) fails :too_short(4)
