@@ -18,6 +18,9 @@ pub type Differenced {
 pub fn Differenced.new(series: [F64]) -> Differenced fails Problem {
   claim fails == (series.size < fewest_values or series.any(value => not value.is_finite()))
   claim if succeeds { result.d() == 0 and identical(result.values, series) }
+  claim if series.find_where(value => not value.is_finite()) is some(first) {
+    fails :not_finite(at) and at == first
+  }
 
   if series.find_where(value => not value.is_finite()) is some(at) { fail :not_finite(at) }
   if series.size < fewest_values { fail :too_short(fewest_values) }

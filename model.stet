@@ -63,6 +63,11 @@ pub fn fit(series: Differenced, p: Size, q: Size) -> Model fails Problem {
   claim if succeeds { result.order == Order { p, d: series.d(), q } }
   claim if succeeds { result.residuals.size == series.values.size }
   claim if succeeds { identical(result.ends, series.ends) }
+  claim if succeeds and result.mean is some(mean) { mean.is_finite() }
+  claim if succeeds {
+    result.noise_deviation.is_finite()
+      and every residual in result.residuals { residual.is_finite() }
+  }
 
   // A fit is refused for its true reason, and one that's stable is never called unstable.
   claim (fails :not_converged) == (estimate returned none)

@@ -138,6 +138,28 @@ test "any series of whole numbers gets a model" (
   }
 }
 
+type Shape = coin | rare | cycle | power | seesaw | normal
+
+fn awkward_value(shape: Shape, at: Int, shock: F64) -> F64 {
+  match shape {
+    :coin => F64(Int(shock > 0.0))
+    :rare => F64(Int(shock > 1.0))
+    :cycle => F64(at % 3)
+    :power => F64(at).powi(4)
+    :seesaw => F64(-1.5).powi(at)
+    :normal => shock
+  }
+}
+
+test "an awkward series gets a model, however small or large its units" {
+  (shape, size) = (each(Shape.all), each(9, 20))
+  (unit, level) = each((1.0, 0.0), (5e-324, 0.0), (1e290, 0.0), (0.1, 1e15))
+  shocks = noise(seed: size, size)
+  series = List.filled_by(size, at => unit * (level + awkward_value(shape, at, shocks[at])))
+  limits = Limits { max_p: 2, max_d: 4, max_q: 2 }
+  expect_rules(arima.build(series, 3, limits), limits, 3)
+}
+
 test "any floats get a model, or a refusal that they deserve" (series: [F64; 7]) {
   report = arima.build(series, steps: 2) catch problem {
     expect match problem {
