@@ -23,3 +23,5 @@ test "any series comes back" (values: List<i32>) {
   series = values.map(value => Int(value))
   for times in 0..=min(series.size, 8) { expect restore(difference(series, times)) == series }
 }
+
+expect difference([1, 4, 9]) == Differenced { starts: [1], changes: [3, 5] }

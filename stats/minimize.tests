@@ -26,6 +26,12 @@ test "it doesn't stay on a hilltop or a saddle that it starts on" {
   expect saddle.cost.is_near(-1.0, 1e-9)
 }
 
+// Steps are at most 0.5 long here, and seeing that the slope is flat takes an iteration of its own.
+test "it gives up after 500 iterations" {
+  expect minimize([0.0], at => (at[0] - 249.4).powi(2)) is not none
+  expect minimize([0.0], at => (at[0] - 249.9).powi(2)) is none
+}
+
 test "it says when there's no minimum" {
   expect minimize([0.0], at => at[0]) is none
   expect minimize([0.0], _ => F64.nan()) is none
