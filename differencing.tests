@@ -47,7 +47,7 @@ test "rounding explains a gap of two epsilons, and twice as much after each pass
 test "a trend that's no more than rounding isn't drift" {
   series = List.filled(20, 1.0) + List.filled(20, 1.0 + F64.epsilon())
   expect not test_for_drift(series).is_steady
-  expect passes(series) == 0
+  expect make_steady(series, max_d: 5).1 == [DriftTest { statistic: 0.0, is_steady: true }]
 }
 
 test "a series that can't be used is refused" {

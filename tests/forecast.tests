@@ -78,3 +78,8 @@ test "a change of units changes the forecasts by just as much" {
     expect (forecast.standard_error / unit.abs()).is_near(expected.standard_error, 1e-3)
   }
 }
+
+test "a confidence is strictly between 0 and 1" {
+  expect arima.Confidence.of(each(0.0, 1.0, 95.0, F64.nan())) is none
+  expect arima.Confidence.of(each(0.001, 0.999)) is not none
+}
