@@ -69,12 +69,7 @@ pub fn difference(series: [F64], d: Size) -> Differenced fails Problem {
   claim if succeeds { comes_from(result, series) }
 
   var differenced = Differenced(series)
-  for _ in 0..d {
-    invariant comes_from(differenced, series)
-
-    differenced = differenced.once_more()
-  }
-
+  for _ in 0..d { differenced = differenced.once_more() }
   differenced
 }
 
@@ -95,7 +90,6 @@ pub fn make_steady(series: [F64], max_d: Size) -> (Differenced, List<DriftTest>)
 
   var differenced = Differenced(series), tests = List<DriftTest>()
   loop {
-    invariant comes_from(differenced, series)
     decreases differenced.values.size
 
     outcome = if differenced.is_constant() {

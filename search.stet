@@ -88,9 +88,7 @@ fn Search.walk(edit self, series: Differenced, limits: Limits, starts: [(Int, In
 
   @attempt(series, limits, starts)
   loop {
-    invariant is_within(self, series, limits) and keeps_attempts(old @history, @history)
     invariant @history.size == old @history.size + fit.calls.size
-    invariant identical(@best, old @best) or was_fitted(@best)
     invariant has_every_fit(@history) and has_tried_all(@history, starts, series, limits)
     decreases order_count(limits) - @history.size
 
@@ -139,8 +137,6 @@ fn Search.attempt(edit self, series: Differenced, limits: Limits, pairs: [(Int, 
 
   for at, (p, q) in pairs {
     invariant is_within(self, series, limits) and keeps_attempts(old @history, @history)
-    invariant @history.size == old @history.size + fit.calls.size
-    invariant identical(@best, old @best) or was_fitted(@best)
     invariant has_every_fit(@history) and has_tried_all(@history, pairs[..at], series, limits)
 
     if not (0 <= p <= limits.max_p and 0 <= q <= limits.max_q) { continue }

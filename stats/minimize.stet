@@ -31,8 +31,6 @@ pub fn minimize(start: [F64], cost: fn([F64]) -> F64) -> Point? {
   if not point.cost.is_finite() { return none }
 
   for _ in 0..max_iterations {
-    invariant point.position.size == start.size
-
     if largest_magnitude(slope) <= flat_slope { return point }
 
     direction = inverse_hessian.map(row => -math.dot(row, slope))
