@@ -50,30 +50,58 @@ log-likelihood. Such an order scores worse than it deserves, so the search may p
 With the default limits, 1,000 values take about 50 ms, and a million took half a minute.
 
 ## What's proved
+The search:
 - Every model in a search has the same amount of differencing, and the function that compares two
-  likelihoods is only ever given such a pair.
-- One call of `build` never fits an order twice, and its history has no repeats.
-- Every order in the history is within your limits. The chosen model is one of them, and none that
-  was scored has a lower AICc.
-- A search ends only once it has tried each neighbor of its best order that the limits and the
-  series' length allow, unless the series has no noise to explain.
+  scores is only ever given such a pair.
+- One call of `build` never fits an order twice. Its history has one entry for each fit, with that
+  fit's own score, or its own reason for having none.
+- Every order in the history is within your limits. The chosen model is one of those fits, none had
+  a lower AICc, and a tie went to the earlier one.
+- A search tries its starting points, its two long lags and each neighbor of its best order, as far
+  as your limits and the series' length allow, unless the series has no noise to explain. The route
+  between those is only tested.
+- `build` never loops forever.
+
+The report:
+- The fitting is always handed your own series, differenced d times.
 - A series that tests as steady isn't differenced again by `build`. One that doesn't is, until your
-  limit is reached or only four values are left.
+  limit is reached or only four values are left. `is_steady()` is the last test's verdict.
+- The forecasts and the checks are the chosen model's own, for the steps and the confidence that you
+  asked for. Their values are only tested.
+- A model has p and q coefficients and a residual for each differenced value. With d = 0 it has a
+  mean.
+- The KPSS test passes a statistic up to 0.463. Ljung-Box passes a p-value of 0.05 or more, and takes
+  the lags and degrees of freedom that it should. Working out the statistics is only tested.
+
+Whole numbers:
 - `whole.difference` gives the exact differences, and `whole.restore` always turns them back into the
   original. It refuses only more passes than there are values, or a difference that overflows.
+  Neither call can panic.
+
+**Where the proofs stop.** They take the scores, the statistics and the test of whether a series has
+any noise as given. Outside `whole`, they're about calls that return, and it's only tested that a good
+series gets a model. About 20 run-time guards remain there, which would panic on a bug. One is that an
+AICc isn't NaN, and the rest are on the sizes of internal lists.
 
 ## What's checked on every call
-It's proved that these two checks can't be skipped.
-- A fit only becomes a `Model` if it passes the test of stability. That the test is right is only
-  tested, on polynomials with known roots.
-- A forecast that's NaN or infinite is refused.
+It's proved that these checks can't be skipped.
+- A fit only becomes a `Model` if its autoregression and its moving average both pass the test of
+  their roots. That the test is right is only tested, on polynomials with known roots, and by
+  counting the roots of fitted models another way.
+- A model whose mean, noise or residuals are NaN or infinite is refused, and so is such a forecast.
 
 ## What's only tested
-All of the floating-point work is, and so is the search's coming to an end.
-- The likelihood, residuals and predictions are compared with a plain version that factors the whole
-  covariance matrix, and the drift test with its textbook formula.
+The rest of the floating-point work is, including that forecasts are on your series' own scale.
+- A model's likelihood, AICc, residuals, forecasts and intervals are compared with a plain version
+  that shares no code with it, and factors the whole covariance matrix.
+- By that version, a small change to any one coefficient makes a fit less likely. That's no promise
+  of the highest peak.
+- With d > 0, a model has a mean just when that lowers its AICc.
+- The search's history is compared with that of a plain search, which calls `fit`.
+- The drift test, with its number of lags, and the Ljung-Box test are compared with their textbook
+  formulas, on both sides of their thresholds.
 - Coefficients, AICc, forecasts and chosen orders are compared with R's well-known results for its
-  `lh` and `WWWusage` series.
+  `lh` and `WWWusage` series. Those were written down from memory, and not from a run of R.
 - Simulations check how often intervals hold the true value, and how often the two tests raise a
   false alarm.
 - Whole numbers that are held in floats come back exactly from the models' own differencing. That's
