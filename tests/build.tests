@@ -36,6 +36,16 @@ test "a long lag is found even when the lags before it don't help" {
   expect arima.build(series, 0, Limits { max_q: 1 }).model.order == Order { p: 4, d: 0, q: 0 }
 }
 
+// This is noise that has been smoothed four times over, so its four roots are all at 1 / 0.9.
+test "a smooth series gets a model that follows it" {
+  series = arma(seed: 1, size: 1000, ar: [3.6, -4.86, 2.916, -0.6561], ma: [])
+  report = arima.build(series, steps: 1)
+  expect report.model.noise_deviation.is_near(1.0, 0.05) and report.checks.looks_like_noise
+
+  model = arima.fit(series, Order { p: 4, d: 0, q: 0 })
+  expect all_near(model.ar, [3.6, -4.86, 2.916, -0.6561], 0.15)
+}
+
 test "a limit that's as good as none doesn't stall the search" {
   report = arima.build(hormone[..30], 0, Limits { max_p: 1 << 56, max_d: 1 << 56, max_q: 1 << 56 })
   expect report.history.size < 20
