@@ -30,6 +30,16 @@ pub fn arma(seed: Int, size: Size, ar: [F64], ma: [F64]) -> List<F64> {
   values[200..]
 }
 
+// Multiplies two polynomials.
+pub fn product(a: [F64], b: [F64]) -> List<F64> {
+  var terms = List.filled(a.size + b.size - 1, 0.0)
+  for i, x in a {
+    for j, y in b { terms[i + j] += x * y }
+  }
+
+  terms
+}
+
 pub fn all_near(found: [F64], expected: [F64], tolerance: F64) -> Bool {
   found.size == expected.size
     and List

@@ -1,14 +1,6 @@
 import math
 import random
-
-fn product(a: [F64], b: [F64]) -> List<F64> {
-  var terms = List.filled(a.size + b.size - 1, 0.0)
-  for i, x in a {
-    for j, y in b { terms[i + j] += x * y }
-  }
-
-  terms
-}
+import ../samples { product }
 
 test "a process is stable exactly when the roots that it was built from are beyond 1.01" {
   var rng = random.new(1), stable = 0

@@ -2,7 +2,8 @@
 // textbook's slow formulas. It has to share no code with the package.
 import arima { Order }
 import math
-import ../samples { all_near, arma, summed }
+import random
+import ../samples { all_near, arma, product, summed }
 
 // The weights of e[t], e[t-1], … in x[t].
 fn weights_of(ar: [F64], ma: [F64], count: Size) -> List<F64> {
@@ -146,4 +147,37 @@ test "a fit gets to a peak even if it starts where the likelihood is level" {
   (p, q) = each((0, 1), (1, 0), (2, 0), (2, 1))
   model = arima.fit(summed([100.0] + changes), Order { p, d: 1, q })
   expect is_at_a_peak(model, changes, 1.0)
+}
+
+// Returns an autoregression whose roots are all from 1.11 to 1.43, and near to one another. Its
+// series are smooth, or they swing slowly, or they seesaw.
+fn draw_persistent(edit rng: random.Rng, p: Size) -> List<F64> {
+  sign = if rng.chance(0.75) { 1.0 } else { -1.0 }
+  var polynomial: List<F64> = [1.0]
+  while polynomial.size <= p {
+    decay = sign * (0.7 + 0.2 * rng.float())
+    factor: List<F64> = if polynomial.size < p and rng.chance(0.5) {
+      [1.0, -2.0 * decay * (0.6 * rng.float()).cos(), decay * decay]
+    } else {
+      [1.0, -decay]
+    }
+
+    polynomial = product(polynomial, factor)
+  }
+
+  polynomial[1..].map(term => -term)
+}
+
+// The process that made a series is one of those that the fit could have chosen.
+fn expect_as_likely_as_its_source(seed: Int, ar: [F64], ma: [F64]) {
+  series = arma(seed, size: 300, ar, ma)
+  model = arima.fit(series, Order { p: ar.size, d: 0, q: ma.size })
+  expect model.log_likelihood >= plain(series, ar, ma, 0.0).log_likelihood
+}
+
+test "a stable process is fitted, and at least as well as by its own coefficients" {
+  (p, q, seed) = (each(2..=5), each(0, 1), each(0..8))
+  var rng = random.new(seed)
+  ar = draw_persistent(edit rng, p)
+  expect_as_likely_as_its_source(seed, ar, ma: List.filled_by(q, _ => rng.float() - 0.5))
 }
