@@ -1,6 +1,7 @@
 // Finds the coefficients with the best penalized likelihood, for one pair of orders.
 import ../stats/minimize { minimize }
 import ../stats/standard { Standard }
+import ./burg { partial_autocorrelations }
 import ./filter { Likelihood }
 import ./process { Partials }
 
@@ -13,12 +14,10 @@ pub fn estimate(values: Standard, p: Size, q: Size, needs_mean: Bool) -> Estimat
   claim if result is some(found) { found.partials.ar.size == p and found.partials.ma.size == q }
   claim if needs_mean and result is some(found) { found.shift is not none }
 
-  origin = List.filled(p + q, 0.0)
-
   // A constant series has no noise, so its mean fits it exactly. One of zeros needs no mean.
   if values.is_constant() {
     return Estimate {
-      partials: partials_at(origin, p),
+      partials: partials_at(List.filled(p + q, 0.0), p),
       shift: if needs_mean or values.center != 0.0 { 0.0 } else { none },
       log_likelihood: F64.infinity(),
       aicc: -F64.infinity(),
@@ -26,11 +25,17 @@ pub fn estimate(values: Standard, p: Size, q: Size, needs_mean: Bool) -> Estimat
   }
 
   size = F64(values.deviations.size)
-  best = try minimize(origin, position => {
+  best = try minimize(starting_position(values, p, q), position => {
     evaluate(values, partials_at(position, p), needs_mean).aicc / (2.0 * size)
   })
 
   evaluate(values, partials_at(best.position, p), needs_mean)
+}
+
+// From white noise, the climb for a smooth series would overshoot to the unit circle, where the
+// likelihood has too few digits left to lead it back.
+fn starting_position(values: Standard, p: Size, q: Size) -> List<F64> {
+  partial_autocorrelations(values.deviations, p).map(x => x.atanh()) + List.filled(q, 0.0)
 }
 
 // Maps any position to partial autocorrelations. An autoregression has no likelihood on the unit
