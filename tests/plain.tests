@@ -181,3 +181,10 @@ test "a stable process is fitted, and at least as well as by its own coefficient
   ar = draw_persistent(edit rng, p)
   expect_as_likely_as_its_source(seed, ar, ma: List.filled_by(q, _ => rng.float() - 0.5))
 }
+
+// Five roots at 1 / 0.85 make the series some 10,000 times the size of its noise, which leaves the
+// likelihood with only a few good digits.
+test "a fit doesn't stop short where the likelihood has few digits" {
+  ar = [4.25, -7.225, 6.14125, -2.61003125, 0.4437053125]
+  expect_as_likely_as_its_source(seed: each(1, 2), ar, ma: [1.2, 0.8])
+}
