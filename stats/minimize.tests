@@ -38,3 +38,27 @@ test "it says when there's no minimum" {
 }
 
 expect minimize([], _ => 7.0) == Point { position: [], cost: 7.0 }
+
+// Returns a number from 0 to 1 that changes wildly with the position, as a rounding error does.
+fn jitter(position: [F64]) -> F64 {
+  var hash = u64(0)
+  for coordinate in position {
+    hash = (hash ^ (hash >> 32) ^ coordinate.bits()) *% 0x9e3779b97f4a7c15
+  }
+
+  F64(hash >> 11) / F64(1 << 53)
+}
+
+fn bowl(at: [F64]) -> F64 { (at[0] - 1.0).powi(2) + 3.0 * (at[1] + at[0]).powi(2) }
+
+test "however few digits the cost has, it only answers with a point near the bottom" {
+  error = each(1e-12, 1e-9, 1e-7, 1e-6, 1e-5, 1e-4, 1e-2, 1.0)
+  for start in 0..20 {
+    found = minimize([F64(start) / 7.0, 2.0], at => bowl(at) + error * jitter(at)) else {
+      expect error > 1e-5
+      continue
+    }
+
+    expect bowl(found.position) <= 10.0 * error
+  }
+}
