@@ -4,9 +4,14 @@ import math
 import ./standard { largest_magnitude }
 
 const max_iterations = 500
-const derivative_step = 1e-5
 const flat_slope = 1e-6
 const nudge = 0.05
+
+// A slope is measured over the first of these, unless rounding in the cost drowns it out.
+const derivative_steps: List<F64> = [1e-5, 1e-4, 1e-3, 1e-2]
+
+// Where rounding hides the way down, a slope that's no steeper than this counts as the bottom.
+const gentle_slope = 1e-2
 
 // A longer step could leap over the minimum to a plateau beyond it, and stall there.
 const longest_step = 0.5
@@ -17,17 +22,17 @@ pub data Point { position: List<F64>, cost: F64 }
 pub fn minimize(start: [F64], cost: fn([F64]) -> F64) -> Point? {
   claim if result is some(lowest) { lowest.position.size == start.size }
 
-  var first = copy start, slope = try gradient(start, cost)
+  var first = copy start, slope = try gradient(start, derivative_steps[0], cost)
 
   // Level ground may be a hilltop or a saddle, and no slope would lead off it. The nudges differ so
   // that they can't cancel.
   if slope.any(part => part.abs() <= flat_slope) {
     first = List.filled_by(start.size, at => start[at] + nudge / F64(at + 1))
-    slope = try gradient(first, cost)
+    slope = try gradient(first, derivative_steps[0], cost)
   }
 
   var point = Point { position: first, cost: cost(first) }
-  var inverse_hessian = identity(start.size)
+  var inverse_hessian = identity(start.size), widenings = 0
   if not point.cost.is_finite() { return none }
 
   for _ in 0..max_iterations {
@@ -35,13 +40,21 @@ pub fn minimize(start: [F64], cost: fn([F64]) -> F64) -> Point? {
 
     direction = inverse_hessian.map(row => -math.dot(row, slope))
     next = descend(point, slope, direction, cost) else {
-      // If even the steepest way down leads nowhere, rounding hides whatever is left to gain.
-      if inverse_hessian == identity(start.size) { return point }
+      // If even the steepest way down leads nowhere, the slope was mostly rounding.
+      if inverse_hessian == identity(start.size) {
+        widenings += 1
+        if widenings == derivative_steps.size {
+          return if largest_magnitude(slope) <= gentle_slope { point } else { none }
+        }
+
+        slope = try gradient(point.position, derivative_steps[widenings], cost)
+      }
+
       inverse_hessian = identity(start.size)
       continue
     }
 
-    next_slope = try gradient(next.position, cost)
+    next_slope = try gradient(next.position, derivative_steps[widenings], cost)
     step = moved(next.position, point.position, -1.0)
     learn_curvature(edit inverse_hessian, step, moved(next_slope, slope, -1.0))
     point = next
@@ -90,13 +103,13 @@ fn learn_curvature(edit inverse_hessian: [List<F64>], step: [F64], slope_change:
 }
 
 // Returns none if the cost is undefined nearby.
-fn gradient(position: [F64], cost: fn([F64]) -> F64) -> List<F64>? {
+fn gradient(position: [F64], step: F64, cost: fn([F64]) -> F64) -> List<F64>? {
   var slope = List<F64>(), probe = copy position
   for at, coordinate in position {
-    probe[at] = coordinate + derivative_step
+    probe[at] = coordinate + step
     above = cost(probe)
-    probe[at] = coordinate - derivative_step
-    slope.push((above - cost(probe)) / (2.0 * derivative_step))
+    probe[at] = coordinate - step
+    slope.push((above - cost(probe)) / (2.0 * step))
     probe[at] = coordinate
   }
 
