@@ -46,3 +46,11 @@ test "an exact fit has no mean if it's exact without one" {
   expect line.mean is none and line.aicc == -F64.infinity()
   expect line.forecast(2).map(each => (each.low, each.high)) == [(13.0, 13.0), (15.0, 15.0)]
 }
+
+// Without a mean, the best coefficient is 0.84, and the AICc is 76.49. With one it's 77.74.
+test "a mean is dropped if other coefficients do better without it" {
+  series: List<F64> = [100, 105, 110, 113, 116, 120, 124, 133, 142, 154, 160, 163, 169, 170, 168]
+  model = arima.fit(series, Order { p: 1, d: 1, q: 0 })
+  expect model.mean is none
+  expect model.ar[0].is_near(0.84, 0.005) and model.aicc.is_near(76.49, 0.005)
+}
