@@ -1,6 +1,6 @@
 import arima { Order }
 import math
-import ../samples { noise, summed }
+import ../samples { arma, noise, summed }
 
 test "without differencing there's a mean, even if it's 0" {
   half = noise(seed: 1, size: 30)
@@ -53,4 +53,58 @@ test "a mean is dropped if other coefficients do better without it" {
   model = arima.fit(series, Order { p: 1, d: 1, q: 0 })
   expect model.mean is none
   expect model.ar[0].is_near(0.84, 0.005) and model.aicc.is_near(76.49, 0.005)
+}
+
+// The textbook AICc of a first-order autoregression, with no mean or with its best one.
+fn plain_lagged_aicc(values: [F64], ar: F64, has_mean: Bool) -> F64 {
+  size = F64(values.size)
+  inner_total = values[1..values.size - 1].sum()
+  best_mean = (values.sum() - ar * inner_total) / (size - ar * (size - 2.0))
+  mean = if has_mean { best_mean } else { 0.0 }
+
+  // These are independent, and all have the noise's variance.
+  shocks = List.filled_by(values.size, at => {
+    if at == 0 {
+      (1.0 - ar * ar).sqrt() * (values[0] - mean)
+    } else {
+      values[at] - mean - ar * (values[at - 1] - mean)
+    }
+  })
+
+  plain_aicc(shocks, 0.0, parameters: 2.0 + F64(Int(has_mean))) - (1.0 - ar * ar).ln()
+}
+
+// The drifts are small, so that the choice is often a close one.
+test "no other coefficient scores better, with a mean or without" {
+  ar = each(-0.7, 0.6)
+  var kept = 0
+  for seed in 0..100 {
+    changes = arma(seed, size: 30, ar: [ar], ma: []).map(change => change + 0.25 / (1.0 - ar))
+    model = arima.fit(summed([0.0] + changes), Order { p: 1, d: 1, q: 0 })
+    has_mean = model.mean is not none
+    expect model.aicc.is_near(plain_lagged_aicc(changes, model.ar[0], has_mean), 1e-8)
+    for hundredths in -98..=98 {
+      expect model.aicc <= plain_lagged_aicc(changes, F64(hundredths) / 100.0, not has_mean)
+    }
+
+    kept += Int(has_mean)
+  }
+
+  expect 25 < kept < 75
+}
+
+// With d = 0, a fit of the changes themselves has to keep its mean.
+test "a model never scores worse than it would with a mean" {
+  (p, q) = each((1, 0), (2, 0), (0, 1), (0, 2))
+  var dropped = 0
+  for seed in 0..200 {
+    changes =
+      arma(seed, size: 40, ar: [-0.5, -0.4][..p], ma: [-0.5, 0.2][..q]).map(change => change + 0.15)
+    with_mean = arima.fit(changes, Order { p, d: 0, q }) catch :unstable { continue }
+    model = arima.fit(summed([0.0] + changes), Order { p, d: 1, q })
+    expect model.aicc <= with_mean.aicc + 1e-6
+    dropped += Int(model.mean is none)
+  }
+
+  expect dropped > 20
 }
