@@ -28,8 +28,9 @@
   3 √n / 13 lags, rounded down.
 - The Ljung-Box test is at 5% too. It looks at one lag for each five residuals, up to 24, and at no
   fewer than p + q + 3.
-- With d = 0 a model always has a mean. Otherwise it has one only if that lowers its AICc, which is
-  settled within the order's one fit.
+- With d = 0 a model always has a mean. Otherwise the order's one fit finds the best coefficients
+  with a mean and without, and keeps the stable choice with the lower AICc. If only the one without
+  is stable, and a mean would still lower its AICc, the order is refused, so that a trend isn't lost.
 - The search starts from (p, q) = (0, 0), (1, 0), (0, 1) and (2, 2), or as near that as the limits
   allow, and moves to the best neighbor until none is better. Then it tries the longest pure
   autoregression and moving average that the limits allow, up to 12 lags, and moves on from there if
