@@ -105,6 +105,14 @@ test "a line whose steps differ only by rounding is an exact fit" {
   expect forecast.value.is_near(1020.3, 1e-9) and forecast.low == forecast.high
 }
 
+// A time in microseconds since 1970 is about this large, and a float holds it exactly.
+test "a large counter that ticks at random isn't an exact fit" {
+  ticks = noise(seed: 1, size: 100).map(shock => F64(Int(shock > 0.0)))
+  report = arima.build(summed([1.8e15] + ticks), steps: 100)
+  expect report.model.noise_deviation.is_near(0.5, 0.05)
+  expect report.forecasts[99].high - report.forecasts[99].low > 10.0
+}
+
 test "a short series only gets the orders that it has room for" {
   expect arima.build([1.0, 5.0, 2.0, 4.0], steps: 1).history.size == 1
   expect arima.build([1.0, 5.0, 2.0], steps: 1) fails :too_short(4)
