@@ -1,4 +1,5 @@
 import ./samples { all_near, noise, summed }
+import ./whole
 
 fn passes(series: [F64], max_d: Size = 5) -> Size { make_steady(series, max_d).0.d() }
 
@@ -33,6 +34,21 @@ test "rounding isn't mistaken for drift or noise" {
 
 test "small changes on a high level aren't mistaken for rounding" {
   expect not Differenced([1e15, 1e15 + 1.0, 1e15, 1e15]).is_constant()
+}
+
+test "whole numbers are constant just when their exact differences are" (offsets: [Bool; 8]) {
+  for level in [0, 1 << 40, 1 << 50, (1 << 53) - 1, -(1 << 53)] {
+    series = offsets.map(offset => level + Int(offset))
+    for d in 0..=4 {
+      exact = whole.difference(series, d).changes
+      expect difference(series.map(value => F64(value)), d).is_constant()
+        == exact.all(change => change == exact[0])
+    }
+  }
+}
+
+test "whole numbers past 2^53 may have been rounded" {
+  expect difference(List.filled_by(50, at => 1e16 + 3.0 * F64(at)), 1).is_constant()
 }
 
 // Near 1, neighboring floats are one epsilon apart. A blip's second differences are up to twice it.
