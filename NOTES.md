@@ -38,5 +38,5 @@
 - A fit that hasn't converged after 500 iterations is recorded as such, and isn't chosen.
 - A series that's constant after differencing, apart from rounding, is an exact fit. Its AICc is
   minus infinity, its intervals have no width, and no other order is tried. If d > 0 and that
-  constant is 0, it has no mean.
+  constant is 0, it has no mean. Whole numbers up to 2^53 are taken to have no rounding.
 - Intervals assume normal noise, and leave out the uncertainty in the coefficients and the mean.

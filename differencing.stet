@@ -25,9 +25,15 @@ pub fn Differenced.new(series: [F64]) -> Differenced fails Problem {
   if series.find_where(value => not value.is_finite()) is some(at) { fail :not_finite(at) }
   if series.size < fewest_values { fail :too_short(fewest_values) }
 
-  // This allows for two roundings of each value, as in `start + step * time`.
-  rounding = 2.0 * F64.epsilon() * largest_magnitude(series)
-  Differenced { values: series, ends: [], rounding }
+  Differenced { values: series, ends: [], rounding: rounding_in(series) }
+}
+
+// This allows for two roundings of each value, as in `start + step * time`. But a float holds whole
+// numbers up to 2^53 exactly, so any gap between those is real.
+fn rounding_in(series: [F64]) -> F64 {
+  largest = largest_magnitude(series)
+  if largest <= F64(1 << 53) and series.all(value => value == value.round()) { return 0.0 }
+  2.0 * F64.epsilon() * largest
 }
 
 pub fn Differenced.d(self) -> Size { @ends.size }
