@@ -47,6 +47,11 @@ test "an exact fit has no mean if it's exact without one" {
   expect line.forecast(2).map(each => (each.low, each.high)) == [(13.0, 13.0), (15.0, 15.0)]
 }
 
+test "rounding doesn't give a straight line a mean at d = 2" {
+  line = arima.fit(List.filled_by(30, at => 0.1 * F64(at)), Order { p: 0, d: 2, q: 0 })
+  expect line.mean is none and line.aicc == -F64.infinity()
+}
+
 // Without a mean, the best coefficient is 0.84, and the AICc is 76.49. With one it's 77.74.
 test "a mean is dropped if other coefficients do better without it" {
   series: List<F64> = [100, 105, 110, 113, 116, 120, 124, 133, 142, 154, 160, 163, 169, 170, 168]
