@@ -52,6 +52,18 @@ test "rounding doesn't give a straight line a mean at d = 2" {
   expect line.mean is none and line.aicc == -F64.infinity()
 }
 
+// On the highest level, a step is smaller than the rounding of the values, but 30 of them aren't.
+test "an exact fit has a mean just when its curve's degree is d" {
+  (level, scale) = each((0.0, 0.1), (-7.7, 0.33), (1000.3, -1.3), (1e15, 0.3))
+  (degree, d) = each((1, 1), (1, 2), (1, 3), (2, 2), (2, 3), (2, 4))
+  for size in 30..40 {
+    series = List.filled_by(size, at => level + scale * F64(at).powi(degree))
+    model = arima.fit(series, Order { p: 0, d, q: 0 })
+    expect model.aicc == -F64.infinity()
+    expect (model.mean is not none) == (degree == d)
+  }
+}
+
 // Without a mean, the best coefficient is 0.84, and the AICc is 76.49. With one it's 77.74.
 test "a mean is dropped if other coefficients do better without it" {
   series: List<F64> = [100, 105, 110, 113, 116, 120, 124, 133, 142, 154, 160, 163, 169, 170, 168]
