@@ -60,10 +60,17 @@ pub fn Differenced.is_constant(self) -> Bool {
   @values.all(value => value.is_near(@values[0], @rounding))
 }
 
-// Returns the values in standard units, with no deviations if rounding explains them all.
+// Returns the values in standard units, with no deviations if rounding explains them all, and no
+// center if it explains that too.
 pub fn Differenced.standardized(self) -> Standard {
   var standard = standardize(@values)
-  if @is_constant() { standard.deviations.fill(0.0) }
+  if @is_constant() {
+    standard.deviations.fill(0.0)
+
+    // Differences add up to one gap between two values, so rounding doesn't grow in their total.
+    if @values.sum().abs() <= @rounding { standard.center = 0.0 }
+  }
+
   standard
 }
 
