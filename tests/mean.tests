@@ -125,3 +125,39 @@ test "a model never scores worse than it would with a mean" {
 
   expect dropped > 20
 }
+
+// Differencing a line with noise on it puts a root on the unit circle. With no mean that root moves
+// off, but only because the model has lost the trend.
+test "an order is refused if it's only stable without a mean that it needs" {
+  shocks = noise(seed: 3, size: 50)
+  series = List.filled_by(50, at => 0.2 * F64(at) + shocks[at])
+  expect arima.fit(series, Order { p: 0, d: 1, q: 1 }) fails :unstable
+}
+
+// A mean pushes a moving average's estimate toward the unit circle, even where there's no trend.
+test "an order that's only unstable with a mean can still be fitted without one" {
+  var saved = 0
+  for seed in 0..40 {
+    changes = arma(seed, size: 50, ar: [], ma: [-0.8])
+    _ = arima.fit(changes, Order { p: 0, d: 0, q: 1 }) catch :unstable {
+      model = arima.fit(summed([0.0] + changes), Order { p: 0, d: 1, q: 1 }) catch :unstable {
+        continue
+      }
+
+      expect model.mean is none
+      saved += 1
+      continue
+    }
+  }
+
+  expect saved >= 5
+}
+
+// Without a mean, an autoregression near 1 can stand in for one, and save its penalty.
+test "an order that's stable with a mean is never refused for being unstable without one" {
+  for seed in 0..300 {
+    changes = arma(seed, size: 12, ar: [0.9], ma: []).map(change => change + 15.0)
+    _ = arima.fit(changes, Order { p: 1, d: 0, q: 0 }) catch :unstable { continue }
+    expect arima.fit(summed([0.0] + changes), Order { p: 1, d: 1, q: 0 }).order.p == 1
+  }
+}
