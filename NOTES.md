@@ -8,8 +8,18 @@
   its checks say so. The spec chooses by penalized likelihood alone.
 - **What's an unstable fit?** One with an autoregressive or moving-average root no further than 1.01
   from the origin. An optimizer only nears the unit circle, so an exact test would refuse nothing.
+  The margin also refuses good models of slow cycles: 100,000 days of a yearly wave got errors of 7,
+  where its noise was 1. A smaller margin, or one that the caller sets, would let more through.
+- **Should the search look further when the orders around its best are all unstable?** It doesn't.
+  For up to 1 in 200 short, smooth series, that leaves a far worse model than another within the
+  limits, such as the mean alone. The checks failed each time. Trying every order would find it.
 - **Does a fit have to find the highest peak of the likelihood?** It climbs from one starting point,
   and can stop at a lower peak. More starts would multiply the time that a search takes.
+- **Should intervals allow for the uncertainty in the coefficients and the mean?** They don't, as is
+  usual. From 50 values of a wandering series, a 95% interval 20 steps ahead held about 84% of true
+  values. Allowing for it would widen them.
+- **Should a model with d = 2 or more have a mean?** It may, and its forecasts then follow a curve
+  for good. R's auto.arima allows none there.
 - **Are seasonal models wanted?** The spec names none, so there are none.
 
 ## Rules that must always hold
@@ -35,8 +45,9 @@
   allow, and moves to the best neighbor until none is better. Then it tries the longest pure
   autoregression and moving average that the limits allow, up to 12 lags, and moves on from there if
   one is better. A tie goes to the order that was fitted first.
-- A fit that hasn't converged after 500 iterations is recorded as such, and isn't chosen.
+- A fit that hasn't converged after 500 iterations, or that rounding stalls on a steep slope, is
+  recorded as not converged, and isn't chosen.
 - A series that's constant after differencing, apart from rounding, is an exact fit. Its AICc is
   minus infinity, its intervals have no width, and no other order is tried. If d > 0 and that
   constant is 0, it has no mean. Whole numbers up to 2^53 are taken to have no rounding.
-- Intervals assume normal noise, and leave out the uncertainty in the coefficients and the mean.
+- Intervals assume normal noise.

@@ -44,17 +44,22 @@ a better order elsewhere. A perfect cycle or exponential growth can't be modeled
 fit is unstable.
 
 **A fit can stop at a local maximum of the likelihood,** and nothing in the report says so. In trials,
-about one fit in a hundred was less likely than the same order with one term fewer, once by 10.6 in
+about one fit in sixty was less likely than the same order with one term fewer, once by 36 in
 log-likelihood. Such an order scores worse than it deserves, so the search may pass it over.
 
-With the default limits, 1,000 values take about 50 ms, and a million took half a minute.
+**Intervals are too narrow far ahead of a short series,** since they take the model to be right. From
+50 values of a random walk, a 95% interval 20 steps ahead held 84% of true values, and from 200, 93%.
+
+With the default limits, 1,000 values usually take 10 to 100 ms, and a million took half a minute. A
+series with a strong cycle can take ten times as long.
 
 ## What's proved
 The search:
 - Every model in a search has the same amount of differencing, and the function that compares two
   scores is only ever given such a pair.
 - One call of `build` never fits an order twice. Its history has one entry for each fit, with that
-  fit's own score, or its own reason for having none.
+  fit's own score, or its own reason for having none. With d > 0, one fit tries the order both with
+  a mean and without.
 - Every order in the history is within your limits. The chosen model is one of those fits, none had
   a lower AICc, and a tie went to the earlier one.
 - A search tries its starting points, its two long lags and each neighbor of its best order, as far
@@ -80,8 +85,9 @@ Whole numbers:
 
 **Where the proofs stop.** They take the scores, the statistics and the test of whether a series has
 any noise as given. Outside `whole`, they're about calls that return, and it's only tested that a good
-series gets a model. About 20 run-time guards remain there, which would panic on a bug. One is that an
-AICc isn't NaN, and the rest are on the sizes of internal lists.
+series gets a model, and that an order which suits it isn't refused. About 20 run-time guards remain
+there, which would panic on a bug. One is that an AICc isn't NaN, and the rest are on the sizes of
+internal lists.
 
 ## What's checked on every call
 It's proved that these checks can't be skipped.
@@ -96,7 +102,8 @@ The rest of the floating-point work is, including that forecasts are on your ser
   that shares no code with it, and factors the whole covariance matrix.
 - By that version, a small change to any one coefficient makes a fit less likely. That's no promise
   of the highest peak.
-- With d > 0, a model has a mean just when that lowers its AICc.
+- Smooth and slowly swinging series are fitted at least as well as by the process that made them.
+- With d > 0, a model has a mean just when that lowers its AICc. That's tested for up to two terms.
 - The search's history is compared with that of a plain search, which calls `fit`.
 - The drift test, with its number of lags, and the Ljung-Box test are compared with their textbook
   formulas, on both sides of their thresholds.
