@@ -82,6 +82,15 @@ pub fn build(
     }
   }
 
+  // If the checks fail and refused orders block the way, no order of up to five terms went untried.
+  claim if succeeds and not result.checks.looks_like_noise {
+    any differencing.make_steady(_, _) returned (steady, _) {
+      steady.is_constant()
+        or not search.is_walled_off(result.history, result.model.order)
+        or search.has_tried_small_orders(result.history, steady, limits)
+    }
+  }
+
   // The forecasts and the checks are the chosen model's own, at the caller's confidence.
   claim if succeeds {
     identical(result.forecasts, result.model.forecast(steps, confidence))

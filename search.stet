@@ -50,6 +50,13 @@ pub fn search(series: Differenced, limits: Limits) -> Search fails Problem {
     has_tried_starts(result.history, series, limits)
   }
 
+  claim if succeeds and not series.is_constant() {
+    if is_walled_off(result.history, result.best.order)
+        and not result.best.check_residuals().looks_like_noise {
+      has_tried_small_orders(result.history, series, limits)
+    }
+  }
+
   // White noise has no coefficients to diverge or be unstable, so there's always a best model.
   var state = Search(fit(series, 0, 0))
   if series.is_constant() { return state }  // Nothing can beat an exact fit.
@@ -240,6 +247,29 @@ pub spec fn has_tried_starts(history: [Attempt], series: Differenced, limits: Li
     and is_covered(history, min(limits.max_p, 2), min(limits.max_q, 2), series, limits)
     and is_covered(history, min(limits.max_p, 12), 0, series, limits)
     and is_covered(history, 0, min(limits.max_q, 12), series, limits)
+}
+
+// Some of the order's three larger neighbors were tried, and every one of those was refused.
+pub spec fn is_walled_off(history: [Attempt], center: Order) -> Bool {
+  (any attempt in history { is_just_above(attempt.order, center) }) and every attempt in history {
+    if is_just_above(attempt.order, center) { attempt.outcome is not :scored(_) }
+  }
+}
+
+spec fn is_just_above(order: Order, center: Order) -> Bool {
+  0 <= order.p - center.p <= 1
+    and 0 <= order.q - center.q <= 1
+    and order.p + order.q > center.p + center.q
+}
+
+pub spec fn has_tried_small_orders(
+  history: [Attempt],
+  series: Differenced,
+  limits: Limits,
+) -> Bool {
+  every p in 0..=5 {
+    every q in 0..=5 - p { is_covered(history, p, q, series, limits) }
+  }
 }
 
 spec fn has_tried_all(

@@ -1,13 +1,19 @@
 // Compares the search with a plain one, written from NOTES.md, that only uses `fit`.
 import arima { Attempt, Limits, Order, Outcome }
+import math
+import random
 import ../samples { all_near, arma, hormone, summed, users }
 
 type PlainSearch { series: List<F64>, d: Size, limits: Limits, history: List<Attempt> = [] }
 
+fn PlainSearch.allows(self, p: Int, q: Int) -> Bool {
+  0 <= p <= @limits.max_p and 0 <= q <= @limits.max_q and p + @d + q + 4 <= @series.size
+}
+
 fn PlainSearch.visit(edit self, p: Int, q: Int) {
-  if p < 0 or q < 0 or p > @limits.max_p or q > @limits.max_q { return }
+  if not @allows(p, q) { return }
   order = Order { p, d: @d, q }
-  if p + @d + q + 4 > @series.size or @history.any(each => each.order == order) { return }
+  if @history.any(each => each.order == order) { return }
   @history.push(Attempt { order, outcome: outcome_of(@series, order) })
 }
 
@@ -42,7 +48,17 @@ fn PlainSearch.climb(edit self) {
   }
 }
 
-fn PlainSearch.run(edit self) {
+fn PlainSearch.is_hemmed_in(self) -> Bool {
+  Order { p, d, q } = @best()
+  larger = [(p + 1, q), (p, q + 1), (p + 1, q + 1)].filter(pair => @allows(pair.0, pair.1))
+  outcomes = larger.map(pair => outcome_of(@series, Order { p: pair.0, d, q: pair.1 }))
+  outcomes.size > 0
+    and outcomes.all(outcome => outcome is :unstable | :not_converged)
+    and not arima.fit(@series, @best()).check_residuals().looks_like_noise
+}
+
+// Returns whether it was hemmed in.
+fn PlainSearch.run(edit self) -> Bool {
   @visit(0, 0)
   @visit(1, 0)
   @visit(0, 1)
@@ -51,6 +67,26 @@ fn PlainSearch.run(edit self) {
   @visit(min(@limits.max_p, 12), 0)
   @visit(0, min(@limits.max_q, 12))
   @climb()
+  if not @is_hemmed_in() { return false }
+
+  for p in 0..=5 {
+    for q in 0..=5 {
+      if p + q <= 5 { @visit(p, q) }
+    }
+  }
+
+  @climb()
+  true
+}
+
+// Returns whether the search was hemmed in.
+fn expect_plain_search(series: [F64], limits: Limits) -> Bool {
+  report = arima.build(series, 0, limits)
+  var plain = PlainSearch { series, d: report.model.order.d, limits }
+  was_hemmed_in = plain.run()
+  expect report.history == plain.history
+  expect report.model == arima.fit(series, plain.best())
+  was_hemmed_in
 }
 
 test "the search fits just the orders that a plain one does, in the same order" {
@@ -64,12 +100,38 @@ test "the search fits just the orders that a plain one does, in the same order" 
   )
 
   (max_p, max_q) = each((0, 0), (0, 5), (5, 0), (1, 3), (3, 1), (5, 5))
-  limits = Limits { max_p, max_q }
-  report = arima.build(series, 0, limits)
-  var plain = PlainSearch { series, d: report.model.order.d, limits }
-  plain.run()
-  expect report.history == plain.history
-  expect report.model == arima.fit(series, plain.best())
+  _ = expect_plain_search(series, Limits { max_p, max_q })
+}
+
+// A short wave with a little noise, which many orders can only fit with a root near the unit
+// circle.
+fn draw_wave(seed: Int) -> List<F64> {
+  var rng = random.new(seed)
+  size = 8 + rng.below(50)
+  (period, phase, spread) = (5.0 + 20.0 * rng.float(), math.tau * rng.float(), 3.0 * rng.float())
+  List.filled_by(
+    size,
+    at => 50.0 * (phase + math.tau * F64(at) / period).sin() + spread * rng.normal(),
+  )
+}
+
+test "a search of a wave looks further just when a plain one does, and fits the same orders" {
+  (max_p, max_q) = each((5, 5), (4, 0), (1, 4), (2, 2))
+  var hemmed_in = 0
+  for seed in 0..40 {
+    hemmed_in += Int(expect_plain_search(draw_wave(seed), Limits { max_p, max_q }))
+  }
+
+  expect 0 < hemmed_in < 40
+}
+
+// The shock that comes back after 8 steps fails the checks. With seed 47 the best order is at both
+// limits, and with 120 its only larger neighbor that has a score is (p + 1, q + 1).
+test "a search isn't hemmed in by its limits alone, or while any larger neighbor has a score" {
+  (seed, limits) = each((47, Limits { max_p: 3, max_q: 2 }), (120, Limits {}))
+  series = arma(seed, size: 60, ar: [1.2, -0.9, 0.4], ma: [0.5, 0.4, 0.0, 0.0, 0.0, 0.0, 0.0, 0.9])
+  expect not arima.build(series, 0, limits).checks.looks_like_noise
+  expect not expect_plain_search(series, limits)
 }
 
 test "the jumps go no further than 12 lags" {
