@@ -10,9 +10,6 @@
   from the origin. An optimizer only nears the unit circle, so an exact test would refuse nothing.
   The margin also refuses good models of slow cycles: 100,000 days of a yearly wave got errors of 7,
   where its noise was 1. A smaller margin, or one that the caller sets, would let more through.
-- **Should the search look further when the orders around its best are all unstable?** It doesn't.
-  For up to 1 in 200 short, smooth series, that leaves a far worse model than another within the
-  limits, such as the mean alone. The checks failed each time. Trying every order would find it.
 - **Does a fit have to find the highest peak of the likelihood?** It climbs from one starting point,
   and can stop at a lower peak. More starts would multiply the time that a search takes.
 - **Should intervals allow for the uncertainty in the coefficients and the mean?** They don't, as is
@@ -29,6 +26,7 @@
 4. Differencing whole numbers and then undoing it gives me back exactly my series.
 5. The model that I get is within my limits, and no stable model that was tried scored better.
 6. Forecasts are on my series' own scale, and are never NaN or infinite.
+7. Looking further never gives me a model with a higher AICc than the search already had.
 
 ## Other rules
 - A series needs p + d + q + 4 values. The search skips orders that need more.
@@ -45,6 +43,8 @@
   allow, and moves to the best neighbor until none is better. Then it tries the longest pure
   autoregression and moving average that the limits allow, up to 12 lags, and moves on from there if
   one is better. A tie goes to the order that was fitted first.
+- A search that's then hemmed in looks further, as README.md says. Its new fits go at the end of the
+  history, by rising p and then rising q. If one overflows, the series is refused, as for any fit.
 - A fit that hasn't converged after 500 iterations, or that rounding stalls on a steep slope, is
   recorded as not converged, and isn't chosen.
 - A series that's constant after differencing, apart from rounding, is an exact fit. Its AICc is

@@ -43,6 +43,14 @@ even if it's a poor one. There are no seasonal terms or gaps, and the search is 
 a better order elsewhere. A perfect cycle or exponential growth can't be modeled well, since its best
 fit is unstable.
 
+**A search that's hemmed in looks further, and takes longer.** It's hemmed in if it ends at an order
+(p, q) whose errors don't look like noise, and each of (p + 1, q), (p, q + 1) and (p + 1, q + 1) was
+unstable or didn't converge. Only those that your limits and the series' length allow count, and there
+has to be one. It then tries every allowed order with p + q of 5 or less, and moves on from the best
+until no neighbor is better. That happens once at most, and can still miss a better order. It's common
+for smooth waves, where it added about ten fits in trials. Those searches typically took two or three
+times as long, and at worst 17 times.
+
 **A fit can stop at a local maximum of the likelihood,** and nothing in the report says so. In trials,
 about one fit in sixty was less likely than the same order with one term fewer, once by 36 in
 log-likelihood. Such an order scores worse than it deserves, so the search may pass it over.
@@ -65,6 +73,8 @@ The search:
 - A search tries its starting points, its two long lags and each neighbor of its best order, as far
   as your limits and the series' length allow, unless the series has no noise to explain. The route
   between those is only tested.
+- If a search of a series with noise ends hemmed in, it has tried every allowed order with p + q of 5
+  or less. That no other search looks further is only tested.
 - `build` never loops forever.
 
 The report:
@@ -104,7 +114,8 @@ The rest of the floating-point work is, including that forecasts are on your ser
   of the highest peak.
 - Smooth and slowly swinging series are fitted at least as well as by the process that made them.
 - With d > 0, a model has a mean just when that lowers its AICc. That's tested for up to two terms.
-- The search's history is compared with that of a plain search, which calls `fit`.
+- The search's history is compared with that of a plain search, which calls `fit`. That includes
+  short, noisy waves, hemmed in or not.
 - The drift test, with its number of lags, and the Ljung-Box test are compared with their textbook
   formulas, on both sides of their thresholds.
 - Coefficients, AICc, forecasts and chosen orders are compared with R's well-known results for its

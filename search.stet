@@ -8,6 +8,9 @@ import ./problem { Problem }
 // none.
 const long_lag = 12
 
+// A search that's hemmed in tries every order whose p + q is no more than this.
+const few_terms = 5
+
 // The largest orders to try.
 pub data Limits { max_p: Size = 5, max_d: Size = 2, max_q: Size = 5 }
 
@@ -66,6 +69,8 @@ pub fn search(series: Differenced, limits: Limits) -> Search fails Problem {
   // The walk stops short if a long lag matters and the lags before it don't. These two would see
   // that. As starting points they'd draw it away from good mixed models, so they come second.
   state.walk(series, limits, [(min(limits.max_p, long_lag), 0), (0, min(limits.max_q, long_lag))])
+
+  if state.is_hemmed_in() { state.walk(series, limits, small_orders()) }
   state
 }
 
@@ -123,6 +128,35 @@ fn neighborhood(p: Size, q: Size) -> List<(Int, Int)> {
     (p + 1, q),
     (p + 1, q + 1),
   ]
+}
+
+// A refused order has no score, so it can't show whether a better one lies beyond it. This is for
+// the end of a walk, when the history has just those neighbors of the best order that are allowed.
+fn Search.is_hemmed_in(self) -> Bool {
+  claim result
+    == (is_walled_off(@history, @best.order) and not @best.check_residuals().looks_like_noise)
+
+  Order { p, q, .. } = @best.order
+  larger = @history.filter(attempt => {
+    [(p + 1, q), (p, q + 1), (p + 1, q + 1)].has((attempt.order.p, attempt.order.q))
+  })
+
+  not larger.is_empty()
+    and larger.all(attempt => attempt.outcome is :unstable | :not_converged)
+    and not @best.check_residuals().looks_like_noise
+}
+
+fn small_orders() -> List<(Int, Int)> {
+  claim every p in 0..=few_terms {
+    every q in 0..=few_terms - p { result.has((p, q)) }
+  }
+
+  var pairs = List<(Int, Int)>()
+  for p in 0..=few_terms {
+    for q in 0..=few_terms - p { pairs.push((p, q)) }
+  }
+
+  pairs
 }
 
 // Fits each pair of p and q, unless it's out of bounds or has been fitted already.
