@@ -72,6 +72,16 @@ test "a mean is dropped if other coefficients do better without it" {
   expect model.ar[0].is_near(0.84, 0.005) and model.aicc.is_near(76.49, 0.005)
 }
 
+// With a mean, these would score 52.55 and 58.04.
+test "a mean is dropped even if it looks clearly needed at its own coefficient" {
+  order = Order { p: 1, d: 1, q: 0 }
+  first = arima.fit([102, 106, 112, 119, 129, 138, 149, 160, 169, 183], order)
+  expect first.mean is none and first.ar[0].is_near(0.97, 0.005) and first.aicc.is_near(50.40, 0.01)
+
+  second = arima.fit([109, 119, 128, 141, 159, 177, 194, 211, 225, 246], order)
+  expect second.mean is none and second.aicc.is_near(57.32, 0.01)
+}
+
 // The textbook AICc of a first-order autoregression, with no mean or with its best one.
 fn plain_lagged_aicc(values: [F64], ar: F64, has_mean: Bool) -> F64 {
   size = F64(values.size)
