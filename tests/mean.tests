@@ -120,6 +120,38 @@ test "no other coefficient scores better, with a mean or without" {
   expect 25 < kept < 75
 }
 
+// Finds the best coefficient to six places, by scanning for two more each time.
+fn plain_peak(values: [F64], has_mean: Bool) -> F64 {
+  var peak = 0.0
+  for step in [1e-2, 1e-4, 1e-6] {
+    nearby = List.filled_by(199, at => peak + step * F64(at - 99))
+    peak = nearby.min_by(ar => plain_lagged_aicc(values, ar, has_mean)) else panic("there are 199")
+  }
+
+  peak
+}
+
+// A large drift looks beyond doubt at its own coefficient, but in a short series a coefficient near
+// 1 can stand in for it.
+test "a fit scores as the better stable choice does, however large its drift" {
+  (size, drift) = (each(8, 12), each(3.0, 6.0))
+  var kept = 0
+  for seed in 0..200 {
+    changes = arma(seed, size, ar: [0.9], ma: []).map(change => change + drift)
+    var best = F64.infinity()
+    for has_mean in [true, false] {
+      ar = plain_peak(changes, has_mean)
+      if 1.01 * ar.abs() < 1.0 { best = min(best, plain_lagged_aicc(changes, ar, has_mean)) }
+    }
+
+    model = arima.fit(summed([0.0] + changes), Order { p: 1, d: 1, q: 0 })
+    expect model.aicc.is_near(best, 1e-6)
+    kept += Int(model.mean is not none)
+  }
+
+  expect 25 < kept < 175
+}
+
 // With d = 0, a fit of the changes themselves has to keep its mean.
 test "a model never scores worse than it would with a mean" {
   (p, q) = each((1, 0), (2, 0), (0, 1), (0, 2))
