@@ -1,32 +1,18 @@
 # Notes
 
 ## Open questions about the spec
-- **What if the series still drifts when the caller's limit on differencing is reached?** The model
-  is fitted at that limit, and the report says that the series isn't steady. The test has false
-  alarms, so refusing would turn away good series.
-- **What if the best model's errors don't look like noise?** It's still the one that's chosen, and
-  its checks say so. The spec chooses by penalized likelihood alone.
-- **What's an unstable fit?** One with an autoregressive or moving-average root no further than 1.01
-  from the origin. An optimizer only nears the unit circle, so an exact test would refuse nothing.
-  The margin also refuses good models of slow cycles: 100,000 days of a yearly wave got errors of 7,
-  where its noise was 1. A smaller margin, or one that the caller sets, would let more through.
-- **Does a fit have to find the highest peak of the likelihood?** It climbs from one starting point,
-  and can stop at a lower peak. More starts would multiply the time that a search takes.
-- **Should intervals allow for the uncertainty in the coefficients and the mean?** They don't, as is
-  usual. From 50 values of a wandering series, a 95% interval 20 steps ahead held about 84% of true
-  values. Allowing for it would widen them.
-- **Should a model with d = 2 or more have a mean?** It may, and its forecasts then follow a curve
-  for good. R's auto.arima allows none there.
-- **Are seasonal models wanted?** The spec names none, so there are none.
+None.
 
 ## Rules that must always hold
 1. Models with different amounts of differencing are never compared by likelihood.
-2. I'm never given an unstable model.
+2. I'm never given an unstable model, which is one with an autoregressive or moving-average root no
+   further than 1.01 from the origin.
 3. No combination of orders is fitted twice.
 4. Differencing whole numbers and then undoing it gives me back exactly my series.
 5. The model that I get is within my limits, and no stable model that was tried scored better.
 6. Forecasts are on my series' own scale, and are never NaN or infinite.
 7. Looking further never gives me a model with a higher AICc than the search already had.
+8. `fit` with the chosen order gives me the very model that `build` chose.
 
 ## Other rules
 - A series needs p + d + q + 4 values. The search skips orders that need more.

@@ -39,9 +39,8 @@ demo/main.stet is a longer example, which prints the whole report.
 | `whole.difference(series, times)`, `whole.restore(differenced)` | Differences a list of `Int`, and undoes that exactly. They need `import local/arima/whole`. |
 
 **Look at `is_steady()` and `checks.looks_like_noise`,** because you get the best model that was found
-even if it's a poor one. There are no seasonal terms or gaps, and the search is local, so it can miss
-a better order elsewhere. A perfect cycle or exponential growth can't be modeled well, since its best
-fit is unstable.
+even if the series still drifts at your limit on d, or the model's errors aren't noise. There are no
+seasonal terms or gaps, and the search is local, so it can miss a better order elsewhere.
 
 **A search that's hemmed in looks further, and takes longer.** It's hemmed in if it ends at an order
 (p, q) whose errors don't look like noise, and each of (p + 1, q), (p, q + 1) and (p + 1, q + 1) was
@@ -49,11 +48,22 @@ unstable or didn't converge. Only those that your limits and the series' length 
 has to be one. It then tries every allowed order with p + q of 5 or less, and moves on from the best
 until no neighbor is better. That happens once at most, and can still miss a better order. It's common
 for smooth waves, where it added about ten fits in trials. Those searches typically took two or three
-times as long, and at worst 17 times.
+times as long, and at worst 17 times. For 100,000 days of a yearly wave, it took 27 s in place of 3, and
+found nothing better.
 
-**A fit can stop at a local maximum of the likelihood,** and nothing in the report says so. In trials,
-about one fit in sixty was less likely than the same order with one term fewer, once by 36 in
-log-likelihood. Such an order scores worse than it deserves, so the search may pass it over.
+**A fit with a root within 1.01 of the origin is refused as unstable.** A very slow cycle, or a series
+that's nearly a random walk, can lose its autoregressive terms to that margin. `fit` with one more
+difference is then worth trying. Compare the two by their errors, since AICc means nothing across
+amounts of differencing. A perfect cycle or exponential growth can't be modeled well, since its best fit
+is unstable.
+
+**A model with d of 2 or more may have a mean,** and its forecasts then follow a curve for good. For
+d = 2, that's a parabola. Look at `model.mean` before you trust them far ahead.
+
+**A fit can stop at a local maximum of the likelihood,** since it climbs from one start, and nothing
+in the report says so. In trials, about one fit in sixty was less likely than the same order with one
+term fewer, once by 36 in log-likelihood. Such an order scores worse than it deserves, so the search may
+pass it over.
 
 **Intervals are too narrow far ahead of a short series,** since they take the model to be right. From
 50 values of a random walk, a 95% interval 20 steps ahead held 84% of true values, and from 200, 93%.
@@ -113,9 +123,10 @@ The rest of the floating-point work is, including that forecasts are on your ser
 - By that version, a small change to any one coefficient makes a fit less likely. That's no promise
   of the highest peak.
 - Smooth and slowly swinging series are fitted at least as well as by the process that made them.
-- With d > 0, a model has a mean just when that lowers its AICc. That's tested for up to two terms.
+- With d > 0, if an order is stable both with a mean and without, it has one just when that lowers its
+  AICc. That's tested for up to two terms, and with large drifts for one autoregressive term.
 - The search's history is compared with that of a plain search, which calls `fit`. That includes
-  short, noisy waves, hemmed in or not.
+  short, noisy waves, hemmed in or not. `fit` with the chosen order has to give the very same model.
 - The drift test, with its number of lags, and the Ljung-Box test are compared with their textbook
   formulas, on both sides of their thresholds.
 - Coefficients, AICc, forecasts and chosen orders are compared with R's well-known results for its
