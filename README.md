@@ -44,26 +44,26 @@ seasonal terms or gaps, and the search is local, so it can miss a better order e
 
 **A search that's hemmed in looks further, and takes longer.** It's hemmed in if it ends at an order
 (p, q) whose errors don't look like noise, and each of (p + 1, q), (p, q + 1) and (p + 1, q + 1) was
-unstable or didn't converge. Only those that your limits and the series' length allow count, and there
-has to be one. It then tries every allowed order with p + q of 5 or less, and moves on from the best
-until no neighbor is better. That happens once at most, and can still miss a better order. It's common
-for smooth waves, where it added about ten fits in trials. Those searches typically took two or three
-times as long, and at worst 17 times. For 100,000 days of a yearly wave, it took 27 s in place of 3, and
-found nothing better.
+unstable or didn't converge. Only those that your limits and the series' length allow count, and
+there has to be one. It then tries every allowed order with p + q of 5 or less, and moves on from
+the best until no neighbor is better. That happens once at most, and can still miss a better order.
+It's common for smooth waves, where it added about ten fits in trials. Those searches typically took
+two or three times as long, and at worst 17 times. For 100,000 days of a yearly wave, it took 27 s
+in place of 3, and found nothing better.
 
-**A fit with a root within 1.01 of the origin is refused as unstable.** A very slow cycle, or a series
-that's nearly a random walk, can lose its autoregressive terms to that margin. `fit` with one more
-difference is then worth trying. Compare the two by their errors, since AICc means nothing across
-amounts of differencing. A perfect cycle or exponential growth can't be modeled well, since its best fit
-is unstable.
+**A fit with a root within 1.01 of the origin is refused as unstable.** A very slow cycle, or a
+series that's nearly a random walk, can lose its autoregressive terms to that margin. `fit` with one
+more difference is then worth trying. Compare the two by their errors, since AICc means nothing
+across amounts of differencing. A perfect cycle or exponential growth can't be modeled well, since
+its best fit is unstable.
 
 **A model with d of 2 or more may have a mean,** and its forecasts then follow a curve for good. For
 d = 2, that's a parabola. Look at `model.mean` before you trust them far ahead.
 
 **A fit can stop at a local maximum of the likelihood,** since it climbs from one start, and nothing
-in the report says so. In trials, about one fit in sixty was less likely than the same order with one
-term fewer, once by 36 in log-likelihood. Such an order scores worse than it deserves, so the search may
-pass it over.
+in the report says so. In trials, about one fit in sixty was less likely than the same order with
+one term fewer, once by 36 in log-likelihood. Such an order scores worse than it deserves, so the
+search may pass it over.
 
 **Intervals are too narrow far ahead of a short series,** since they take the model to be right. From
 50 values of a random walk, a 95% interval 20 steps ahead held 84% of true values, and from 200, 93%.
