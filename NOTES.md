@@ -1,39 +1,63 @@
 # Notes
 
 ## Open questions about the spec
-None.
+- Is a `..` too much to ask of a program that has no period? `Order`, `Limits` and `Report` gain
+  fields for seasons, and Stet refuses a pattern that lists only the old ones, such as
+  `Order { p, d, q } = order`. It needs `Order { p, d, q, .. }`. Only a second copy of the interface
+  would avoid that, so rule 10 is taken not to cover it.
 
 ## Rules that must always hold
-1. Models with different amounts of differencing are never compared by likelihood.
-2. I'm never given an unstable model, which is one with an autoregressive or moving-average root no
-   further than 1.01 from the origin.
+1. Models that differ in either kind of differencing are never compared by likelihood.
+2. I'm never given an unstable model, which is one where any of the four polynomials has a root no
+   further than 1.01 from the origin. The two seasonal ones are counted in whole seasons.
 3. No combination of orders is fitted twice.
-4. Differencing whole numbers and then undoing it gives me back exactly my series.
+4. Differencing whole numbers, at a seasonal lag or not, and then undoing it gives me back exactly
+   my series.
 5. The model that I get is within my limits, and no stable model that was tried scored better.
 6. Forecasts are on my series' own scale, and are never NaN or infinite.
 7. Looking further never gives me a model with a higher AICc than the search already had.
 8. `fit` with the chosen order gives me the very model that `build` chose.
+9. With default limits and a period over 1, three or more periods of an exactly repeating pattern,
+   on a level or a straight line, are forecast to go on just so, wherever in the season they stop.
+10. Without a period, my programs work as they did before there were seasons, with the same answers
+    and speed.
 
 ## Other rules
-- A series needs p + d + q + 4 values. The search skips orders that need more.
+- Period 0 is refused, and so is an order with period 1 and a P, D or Q. The types refuse them, as
+  they do a confidence of 0, so neither is a `Problem`.
+- A series needs p + d + q + m(P + D + Q) + 4 values. The search skips orders that need more. If that
+  number doesn't fit in 64 bits, the refusal gives the largest that does.
 - A NaN or an infinity in the series is refused, with its index. So is a series so large that a
   difference, a fit or a forecast overflows.
+- The season's strength is 1 − (W / (N − m)) / (T / (N − 1)). It's of the N values that are left by
+  subtracting the centered moving average of one period, which for even m spans m + 1 values, with
+  half weight on the outer two. W is their sum of squares about the mean for their own place in the
+  season, and T about the overall mean. It's 0 if they differ only by rounding, and can be negative.
+- D is 1 if the strength is over 0.5 and my limit allows, and is never more. The drift tests then
+  choose d on the result. With period 1, or fewer than 3m values, there's no test, and D is 0.
 - The drift test is at 5%, so n values drift if their KPSS statistic is over 0.463. It looks at
   3 √n / 13 lags, rounded down.
-- The Ljung-Box test is at 5% too. It looks at one lag for each five residuals, up to 24, and at no
-  fewer than p + q + 3.
-- With d = 0 a model always has a mean. Otherwise the order's one fit finds the best coefficients
-  with a mean and without, and keeps the stable choice with the lower AICc. If only the one without
-  is stable, and a mean would still lower its AICc, the order is refused, so that a trend isn't lost.
+- The Ljung-Box test is at 5% too. It looks at one lag for each five residuals, up to 24 or 2m,
+  whichever is more, and at no fewer than p + q + P + Q + 3. Like AICc and the noise, it counts the
+  seasonal coefficients.
+- With no difference of either kind, a model always has a mean. With a seasonal difference and any
+  second one, it has none, unless it's an exact fit. Otherwise the order's one fit finds the best
+  coefficients with a mean and without, and keeps the stable choice with the lower AICc. If only the
+  one without is stable, and a mean would still lower its AICc, the order is refused, so that a trend
+  isn't lost.
 - The search starts from (p, q) = (0, 0), (1, 0), (0, 1) and (2, 2), or as near that as the limits
-  allow, and moves to the best neighbor until none is better. Then it tries the longest pure
-  autoregression and moving average that the limits allow, up to 12 lags, and moves on from there if
-  one is better. A tie goes to the order that was fitted first.
-- A search that's then hemmed in looks further, as README.md says. Its new fits go at the end of the
-  history, by rising p and then rising q. If one overflows, the series is refused, as for any fit.
+  allow, with P = Q = 0, and then from (p, q)(P, Q) = (1, 0)(1, 0) and (0, 1)(0, 1) where they're
+  allowed. It moves to the best neighbor until none is better. The neighbors are a step of up to one
+  in p and in q, and then the same steps in P and Q. A tie goes to the order that was fitted first.
+- Then it tries the longest pure autoregression and moving average that the limits allow, up to 12
+  lags, with the best order's P and Q. It moves on from there if one is better, by any neighbor.
+- A search that's then hemmed in looks further, as README.md says, with the P and Q that were best
+  at that point. Its new fits go at the end of the history, by rising p and then rising q, and it
+  moves on by any neighbor. If one overflows, the series is refused, as for any fit.
 - A fit that hasn't converged after 500 iterations, or that rounding stalls on a steep slope, is
   recorded as not converged, and isn't chosen.
 - A series that's constant after differencing, apart from rounding, is an exact fit. Its AICc is
-  minus infinity, its intervals have no width, and no other order is tried. If d > 0 and that
-  constant is 0, it has no mean. Whole numbers up to 2^53 are taken to have no rounding.
+  minus infinity, its intervals have no width, and no other order is tried. If it was differenced
+  and that constant is 0, it has no mean. Whole numbers up to 2^53 are taken to have no
+  rounding.
 - Intervals assume normal noise.
