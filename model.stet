@@ -140,7 +140,7 @@ pub fn Model.forecast(self, steps: Size, confidence: Confidence = 0.95) -> List<
   values = undo(@ends, centered.map(value => value + (@mean else 0.0)))
 
   // A shock's effect adds up through the differencing just as the values do, but from nothing.
-  shock_weights = Process { ar: @ar, ma: @ma }.shock_weights(steps)
+  shock_weights = Process { ar: @ar, ma: @ma }.expanded().shock_weights(steps)
   effects = undo(List.filled(@order.d, 0.0), shock_weights)
 
   half_width = normal_half_width(confidence)

@@ -40,6 +40,11 @@ pub fn product(a: [F64], b: [F64]) -> List<F64> {
   terms
 }
 
+// Gives a coefficient for every lag from 1, from those for whole seasons.
+pub fn spread(seasonal: [F64], period: Int) -> List<F64> {
+  seasonal.flat_map(coefficient => List.filled(period - 1, 0.0) + [coefficient])
+}
+
 pub fn all_near(found: [F64], expected: [F64], tolerance: F64) -> Bool {
   found.size == expected.size
     and List

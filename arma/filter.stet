@@ -1,9 +1,9 @@
 // Predicts each value of a process from all those before it. The errors give the exact Gaussian
 // likelihood, with nothing assumed about the values before the first.
 //
-// This is a Kalman filter whose state is the predictions of the next max(p, q) values. It follows
-// the change in the state's covariance, which has rank one, and not the matrix itself (Mélard,
-// 1984), so a step takes time in proportion to the order and not to its square.
+// This is a Kalman filter whose state is the predictions of the next values, as far as the longest
+// lag. It follows the change in the state's covariance, which has rank one, and not the matrix
+// itself (Mélard, 1984), so a step takes time in proportion to that lag and not to its square.
 import math
 import ./process { Partials, next_value }
 
@@ -24,9 +24,10 @@ type Gain {
 }
 
 fn Gain.new(partials: Partials) -> Gain {
-  covariances = partials.autocovariances(max(max(partials.ar.size, partials.ma.size), 1))
+  process = partials.process().expanded()
+  covariances = partials.autocovariances(max(max(process.ar.size, process.ma.size), 1))
   Gain {
-    ar: partials.process().ar,
+    ar: process.ar,
     variance: covariances[0],
     covariances: covariances[1..],
     change: covariances[1..],

@@ -40,7 +40,14 @@ fn plain_log_likelihood(factor: [List<F64>], values: [F64]) -> F64 {
 
 // The last of the moving averages has a root on the unit circle, so its filter never settles.
 fn example(p: Size, q: Size) -> Partials {
-  Partials { ar: [0.95, -0.4, 0.2][..p], ma: [-0.3, 0.2, 0.5, 1.0][..q] }
+  (seasonal_p, seasonal_q) = each((0, 0), (1, 0), (0, 1), (2, 2))
+  Partials {
+    ar: [0.95, -0.4, 0.2][..p],
+    ma: [-0.3, 0.2, 0.5, 1.0][..q],
+    seasonal_ar: [0.6, -0.3][..seasonal_p],
+    seasonal_ma: [0.5, 0.2][..seasonal_q],
+    period: 5,
+  }
 }
 
 test "the likelihood is the multivariate normal's, at any mean" {
@@ -61,7 +68,7 @@ test "the likelihood is the multivariate normal's, at any mean" {
 test "the residuals and predictions are the multivariate normal's" {
   partials = example(each(0..=3), each(0..=4))
   values = samples.noise(seed: 2, size: 60)
-  factor = cholesky(partials, 64)
+  factor = cholesky(partials, 74)
   expected = plain_residuals(factor, values)
   filtered = filter(partials, values)
   for at, residual in expected { expect filtered.residuals[at].is_near(residual, 1e-9) }

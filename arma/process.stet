@@ -1,13 +1,55 @@
 // An autoregressive moving-average process with a mean of 0 and shocks e of variance 1:
 //
 //     x[t] = ar[0] x[t-1] + ar[1] x[t-2] + … + e[t] + ma[0] e[t-1] + ma[1] e[t-2] + …
+//
+// A seasonal process multiplies each of those two polynomials by another, which has the same signs
+// and counts its lags in whole periods.
+import ../period { Period }
 
 // A fit that wants a root on the unit circle only gets near it, so a root has to be beyond this.
 const root_margin = 1.01
 
-pub data Process { ar: List<F64>, ma: List<F64> }
+pub data Process {
+  ar: List<F64>,
+  ma: List<F64>,
+  seasonal_ar: List<F64> = [],
+  seasonal_ma: List<F64> = [],
+  period: Period = 1,
+}
 
-pub fn Process.is_stable(self) -> Bool { is_stationary(@ar) and is_invertible(@ma) }
+// Each polynomial is tested on its own. In a product, the margin would apply to every step of a
+// season, and a long season could hardly have a coefficient at all.
+pub fn Process.is_stable(self) -> Bool {
+  is_stationary(@ar)
+    and is_invertible(@ma)
+    and is_stationary(@seasonal_ar)
+    and is_invertible(@seasonal_ma)
+}
+
+// The same process as an ordinary one, with a coefficient for every lag.
+pub data Expanded { ar: List<F64>, ma: List<F64> }
+
+pub fn Process.expanded(take self) -> Expanded {
+  Expanded {
+    ar: multiplied(take @ar, @seasonal_ar, @period, sign: -1.0),
+    ma: multiplied(take @ma, @seasonal_ma, @period, sign: 1.0),
+  }
+}
+
+// Multiplies two polynomials of the form 1 + sign c[0] z + sign c[1] z² + …, where the seasonal one
+// has z to the power of the period in place of z.
+fn multiplied(take ordinary: List<F64>, seasonal: [F64], period: Period, sign: F64) -> List<F64> {
+  if seasonal.is_empty() { return ordinary }
+
+  var product = ordinary + List.filled(period * seasonal.size, 0.0)
+  for season, outer in seasonal {
+    lag = period * (season + 1)
+    product[lag - 1] += outer
+    for at, inner in ordinary { product[lag + at] += sign * outer * inner }
+  }
+
+  product
+}
 
 // Whether a shock dies out, with a margin.
 pub fn is_stationary(ar: [F64]) -> Bool { has_distant_roots(ar) }
@@ -20,18 +62,15 @@ pub fn is_invertible(ma: [F64]) -> Bool { has_distant_roots(negated(ma)) }
 fn has_distant_roots(coefficients: [F64]) -> Bool {
   var scaled = List.filled_by(coefficients.size, at => coefficients[at] * root_margin.powi(at + 1))
   for last in reverse 0..coefficients.size {
-    partial = scaled[last]
-    if not (partial.abs() < 1.0) { return false }
-    scaled = List.filled_by(last, at => {
-      (scaled[at] + partial * scaled[last - 1 - at]) / (1.0 - partial * partial)
-    })
+    if not (scaled[last].abs() < 1.0) { return false }
+    scaled = without_last_lag(scaled)
   }
 
   true
 }
 
 // Returns the first weights of e[t], e[t-1], … in x[t].
-pub fn Process.shock_weights(self, count: Size) -> List<F64> {
+pub fn Expanded.shock_weights(self, count: Size) -> List<F64> {
   claim result.size == count
 
   var weights = List<F64>()
@@ -52,25 +91,54 @@ pub fn next_value(ar: [F64], past: [F64]) -> F64 {
 
 // A process given by partial autocorrelations. Those between -1 and 1 give exactly the stationary
 // and invertible processes, which makes them the form to optimize.
-pub data Partials { ar: List<F64>, ma: List<F64> }
+pub data Partials {
+  ar: List<F64>,
+  ma: List<F64>,
+  seasonal_ar: List<F64> = [],
+  seasonal_ma: List<F64> = [],
+  period: Period = 1,
+}
 
 pub fn Partials.process(self) -> Process {
-  Process { ar: autoregression(@ar), ma: negated(autoregression(@ma)) }
+  Process {
+    ar: autoregression(@ar),
+    ma: negated(autoregression(@ma)),
+    seasonal_ar: autoregression(@seasonal_ar),
+    seasonal_ma: negated(autoregression(@seasonal_ma)),
+    period: @period,
+  }
 }
 
 // Returns the covariance of x[t] with x[t], x[t-1], … x[t-last_lag].
 pub fn Partials.autocovariances(self, last_lag: Size) -> List<F64> {
   // The process is a moving average of a pure autoregression.
-  inner = autoregression_covariances(@ar, last_lag + @ma.size)
-  weights: List<F64> = [1.0] + @process().ma
+  Expanded { ar, ma } = @process().expanded()
+  partials = if @seasonal_ar.is_empty() { @ar } else { partials_of(ar) }
+  inner = autoregression_covariances(partials, last_lag + ma.size)
+  weights = [Term { lag: 0, coefficient: 1.0 }] + terms_of(ma)
   List.filled_by(last_lag + 1, lag => {
     var total = 0.0
-    for i, first in weights {
-      for j, second in weights { total += first * second * inner[(lag + i - j).abs()] }
+    for first in weights {
+      for second in weights {
+        total += first.coefficient * second.coefficient
+          * inner[(lag + first.lag - second.lag).abs()]
+      }
     }
 
     total
   })
+}
+
+data Term { lag: Size, coefficient: F64 }
+
+// Leaves out the coefficients that are 0, as most of a long season's are.
+fn terms_of(coefficients: [F64]) -> List<Term> {
+  var terms = List<Term>()
+  for at, coefficient in coefficients {
+    if coefficient != 0.0 { terms.push(Term { lag: at + 1, coefficient }) }
+  }
+
+  terms
 }
 
 fn autoregression_covariances(partials: [F64], last_lag: Size) -> List<F64> {
@@ -101,9 +169,29 @@ fn autoregression(partials: [F64]) -> List<F64> {
   ar
 }
 
+// Undoes `autoregression`.
+fn partials_of(ar: [F64]) -> List<F64> {
+  var partials = copy ar, shorter = copy ar
+  for last in reverse 0..ar.size {
+    partials[last] = shorter[last]
+    shorter = without_last_lag(shorter)
+  }
+
+  partials
+}
+
 // One step of the Durbin-Levinson recursion.
 fn with_another_lag(ar: [F64], partial: F64) -> List<F64> {
   List.filled_by(ar.size, at => ar[at] - partial * ar[ar.size - 1 - at]) + [partial]
+}
+
+// The same step, backward. An autoregression's last coefficient is its last partial.
+fn without_last_lag(ar: [F64]) -> List<F64> {
+  require not ar.is_empty()
+
+  last = ar.size - 1
+  partial = ar[last]
+  List.filled_by(last, at => (ar[at] + partial * ar[last - 1 - at]) / (1.0 - partial * partial))
 }
 
 fn negated(values: [F64]) -> List<F64> { values.map(value => -value) }
