@@ -1,4 +1,5 @@
 // Differences a series until it's steady, and carries its future changes back to its own scale.
+import ./period { Period }
 import ./problem { Problem }
 import ./stats/drift { DriftTest, test_for_drift }
 import ./stats/standard { Standard, largest_magnitude, standardize }
@@ -6,18 +7,23 @@ import ./stats/standard { Standard, largest_magnitude, standardize }
 // The smallest model has a constant and a variance, and AICc needs two values more than that.
 pub const fewest_values = 4
 
-// A series after `d` passes of differencing.
+// A series after `seasonal_d` passes of differencing at the lag of one period, and then `d`
+// ordinary ones.
 pub type Differenced {
   pub readonly values: List<F64>,
-  // The last value of what went into each pass.
+  pub readonly period: Period,
+  // The last season of what went into each seasonal pass.
+  pub readonly last_seasons: List<List<F64>>,
+  // The last value of what went into each ordinary pass.
   pub readonly ends: List<F64>,
   // How far rounding alone could have put two of the values apart.
   rounding: F64,
 } where values.size >= fewest_values
 
-pub fn Differenced.new(series: [F64]) -> Differenced fails Problem {
+pub fn Differenced.new(series: [F64], period: Period = 1) -> Differenced fails Problem {
   claim fails == (series.size < fewest_values or series.any(value => not value.is_finite()))
   claim if succeeds { result.d() == 0 and identical(result.values, series) }
+  claim if succeeds { result.seasonal_d() == 0 and result.period == period }
   claim if series.find_where(value => not value.is_finite()) is some(first) {
     fails :not_finite(at) and at == first
   }
@@ -25,7 +31,7 @@ pub fn Differenced.new(series: [F64]) -> Differenced fails Problem {
   if series.find_where(value => not value.is_finite()) is some(at) { fail :not_finite(at) }
   if series.size < fewest_values { fail :too_short(fewest_values) }
 
-  Differenced { values: series, ends: [], rounding: rounding_in(series) }
+  Differenced { values: series, period, last_seasons: [], ends: [], rounding: rounding_in(series) }
 }
 
 // This allows for two roundings of each value, as in `start + step * time`. But a float holds whole
@@ -38,6 +44,8 @@ fn rounding_in(series: [F64]) -> F64 {
 
 pub fn Differenced.d(self) -> Size { @ends.size }
 
+pub fn Differenced.seasonal_d(self) -> Size { @last_seasons.size }
+
 fn Differenced.once_more(take self) -> Differenced fails Problem {
   require @values.size > fewest_values
 
@@ -45,14 +53,45 @@ fn Differenced.once_more(take self) -> Differenced fails Problem {
     result.d() == (old self).d() + 1 and result.values.size == old @values.size - 1
   }
 
-  claim if succeeds { identical(result.values, steps(old @values)) }
+  claim if succeeds { identical(result.values, steps(old @values, 1)) }
   claim if succeeds {
     identical(result.ends, old @ends + [(old @values)[old @values.size - 1]])
   }
 
-  values = List.filled_by(@values.size - 1, at => @values[at + 1] - @values[at])
-  if values.any(value => not value.is_finite()) { fail :overflow }
-  Differenced { values, ends: @ends + [@values[@values.size - 1]], rounding: 2.0 * @rounding }
+  claim if succeeds {
+    result.period == old @period and identical(result.last_seasons, old @last_seasons)
+  }
+
+  values = changes(@values, lag: 1)
+  ends = @ends + [@values[@values.size - 1]]
+  Differenced { ..self, values, ends, rounding: 2.0 * @rounding }
+}
+
+fn Differenced.by_season(take self) -> Differenced fails Problem {
+  require @values.size - fewest_values >= @period
+
+  claim if succeeds { identical(result.values, steps(old @values, old @period)) }
+  claim if succeeds {
+    result.period == old @period and identical(result.ends, old @ends)
+  }
+
+  claim if succeeds {
+    identical(result.last_seasons, old @last_seasons + [(old @values).last_items(old @period)])
+  }
+
+  values = changes(@values, lag: @period)
+  last_seasons = @last_seasons + [copy @values.last_items(@period)]
+  Differenced { ..self, values, last_seasons, rounding: 2.0 * @rounding }
+}
+
+fn changes(values: [F64], lag: Period) -> List<F64> fails Problem {
+  require lag <= values.size
+
+  claim if succeeds { identical(result, steps(values, lag)) }
+
+  gaps = List.filled_by(values.size - lag, at => values[at + lag] - values[at])
+  if gaps.any(gap => not gap.is_finite()) { fail :overflow }
+  gaps
 }
 
 // Whether the values are all the same, apart from rounding, as the steps of 0.1, 0.2, 0.3 are.
@@ -68,21 +107,33 @@ pub fn Differenced.standardized(self) -> Standard {
     standard.deviations.fill(0.0)
 
     // Differences add up to one gap between two values, so rounding doesn't grow in their total.
-    if @values.sum().abs() <= @rounding { standard.center = 0.0 }
+    // Seasonal ones add up to a gap for each place in the season.
+    gaps = if @d() == 0 and @seasonal_d() > 0 { min(@period, @values.size) } else { 1 }
+    if @values.sum().abs() <= F64(gaps) * @rounding { standard.center = 0.0 }
   }
 
   standard
 }
 
-// Differences a series `d` times, whether or not it drifts.
-pub fn difference(series: [F64], d: Size) -> Differenced fails Problem {
-  require series.size >= d + fewest_values
+// Differences a series by season `seasonal_d` times, and then `d` times, whether or not it drifts.
+pub fn difference(series: [F64], d: Size, period: Period = 1, seasonal_d: Size = 0) -> Differenced
+    fails Problem {
+  require series.size >= d + period * seasonal_d + fewest_values
 
-  claim if succeeds { result.d() == d and result.values.size == series.size - d }
-  claim if succeeds { comes_from(result, series) }
+  claim if succeeds { result.d() == d and result.seasonal_d() == seasonal_d }
+  claim if succeeds { result.period == period and comes_from(result, series) }
 
-  var differenced = Differenced(series)
+  var differenced = without_season(series, period, seasonal_d)
   for _ in 0..d { differenced = differenced.once_more() }
+  differenced
+}
+
+fn without_season(series: [F64], period: Period, seasonal_d: Size) -> Differenced fails Problem {
+  claim if succeeds { result.d() == 0 and result.seasonal_d() == seasonal_d }
+  claim if succeeds { result.period == period and comes_from(result, series) }
+
+  var differenced = Differenced(series, period)
+  for _ in 0..seasonal_d { differenced = differenced.by_season() }
   differenced
 }
 
@@ -136,23 +187,46 @@ pub fn undo(ends: [F64], future: [F64]) -> List<F64> {
   values
 }
 
+// Does the same for the seasonal passes, once the ordinary ones have been undone.
+pub fn undo_seasons(last_seasons: [List<F64>], future: [F64]) -> List<F64> {
+  claim result.size == future.size
+
+  var values = copy future
+  for _, season in reverse last_seasons {
+    for at in 0..values.size { values[at] += season.get(at) else values[at - season.size] }
+  }
+
+  values
+}
+
 // The claims are written in these terms.
 
-// The values are the series' own differences, and the ends are where each level of it stopped.
+// The values are the series' own differences, seasonal ones first, and the ends and last seasons
+// are where each level of it stopped.
 pub spec fn comes_from(differenced: Differenced, series: [F64]) -> Bool {
-  differenced.values.size == series.size - differenced.ends.size
-    and identical(differenced.values, after_passes(series, differenced.ends.size))
-    and every pass, end in differenced.ends {
-      identical(end, after_passes(series, pass)[series.size - pass - 1])
+  period = differenced.period
+  unseasonal = after_passes(series, period, differenced.last_seasons.size)
+  unseasonal.size == series.size - period * differenced.last_seasons.size
+    and differenced.values.size == unseasonal.size - differenced.ends.size
+    and identical(differenced.values, after_passes(unseasonal, 1, differenced.ends.size))
+    and (every pass, end in differenced.ends {
+      identical(end, after_passes(unseasonal, 1, pass)[unseasonal.size - pass - 1])
+    })
+    and every pass, season in differenced.last_seasons {
+      identical(season, last_season(after_passes(series, period, pass), period))
     }
 }
 
-spec fn after_passes(series: [F64], passes: Int) -> [F64] {
-  claim if 0 <= passes <= series.size { result.size == series.size - passes }
-
-  if passes <= 0 { series } else { steps(after_passes(series, passes - 1)) }
+spec fn last_season(series: [F64], period: Period) -> [F64] {
+  series[max(series.size - period, 0)..]
 }
 
-spec fn steps(series: [F64]) -> [F64] {
-  range_list(0, max(series.size - 1, 0)).map(at => series[at + 1] - series[at])
+spec fn after_passes(series: [F64], lag: Period, passes: Int) -> [F64] {
+  claim if 0 <= lag * passes <= series.size { result.size == series.size - lag * passes }
+
+  if passes <= 0 { series } else { steps(after_passes(series, lag, passes - 1), lag) }
+}
+
+spec fn steps(series: [F64], lag: Period) -> [F64] {
+  range_list(0, max(series.size - lag, 0)).map(at => series[at + lag] - series[at])
 }

@@ -79,3 +79,35 @@ test "whole numbers that are held in floats come back exactly" (past: [i32; 8], 
     expect undo(difference(series[..8], d).ends, future) == series[8..]
   }
 }
+
+test "seasonal differences come first, and keep the last season of each pass" {
+  series: List<F64> = [3, 10, 4, 1, 5, 13, 9, 2, 8]
+  expect difference(series, 0, period: 4, seasonal_d: 1).values == [2.0, 3.0, 5.0, 1.0, 3.0]
+
+  both = difference(series, 1, period: 4, seasonal_d: 1)
+  expect both.values == [1.0, 2.0, -4.0, 2.0]
+  expect both.last_seasons == [[13.0, 9.0, 2.0, 8.0]] and both.ends == [3.0]
+}
+
+test "a seasonal difference that overflows is refused" {
+  expect difference([1e308, 0.0, -1e308, 0.0, 0.0, 0.0], 0, 2, seasonal_d: 1) fails :overflow
+}
+
+test "whole numbers come back exactly from both kinds of pass" (past: [i32; 12], later: List<i32>) {
+  series = (past.map(value => F64(value))) + later.map(value => F64(value))
+  for (d, period, seasonal_d) in [(0, 2, 1), (0, 7, 1), (2, 5, 1), (0, 4, 2), (1, 3, 2)] {
+    future = difference(series, d, period, seasonal_d).values.last_items(later.size)
+    known = difference(series[..12], d, period, seasonal_d)
+    expect undo_seasons(known.last_seasons, undo(known.ends, future)) == series[12..]
+  }
+}
+
+// Every value after the first season is two epsilons higher, or else every season is.
+test "rounding in each place of the season doesn't add up to a rise" {
+  step = 2.0 * F64.epsilon()
+  level = List.filled_by(36, at => 1.0 + step * F64(Int(at >= 12)))
+  expect difference(level, 0, period: 12, seasonal_d: 1).standardized().center == 0.0
+
+  rising = List.filled_by(60, at => 1.0 + step * F64(at / 12))
+  expect difference(rising, 0, period: 12, seasonal_d: 1).standardized().center > 0.0
+}
