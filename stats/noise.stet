@@ -1,5 +1,6 @@
 // Checks whether a model's leftover errors look like noise.
 import math
+import ../period { Period }
 import ./distributions { chi_squared_tail, normal_half_width }
 import ./standard { standardize }
 
@@ -22,15 +23,16 @@ pub data NoiseChecks {
 }
 
 // `terms` is the number of coefficients that were fitted, each of which costs a degree of freedom.
-pub fn check_noise(residuals: [F64], terms: Int) -> NoiseChecks {
+pub fn check_noise(residuals: [F64], terms: Int, period: Period = 1) -> NoiseChecks {
   require 0 <= terms <= residuals.size - 4
 
-  claim result.autocorrelations.size == max(min(24, residuals.size / 5), terms + 3)
+  claim result.autocorrelations.size == max(min(max(24, 2 * period), residuals.size / 5), terms + 3)
   claim result.degrees_of_freedom == result.autocorrelations.size - terms
   claim result.looks_like_noise == (result.p_value >= 0.05)
 
   size = residuals.size
-  lags = max(min(usual_lags, size / 5), terms + 3)
+  two_seasons = 2 * min(period, size)  // Twice the period itself could overflow.
+  lags = max(min(max(usual_lags, two_seasons), size / 5), terms + 3)
   autocorrelations = autocorrelations_of(residuals, lags)
 
   var statistic = 0.0

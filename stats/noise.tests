@@ -28,6 +28,19 @@ test "it takes a lag for each five residuals, up to 24, and leaves three degrees
   expect checks.autocorrelations.size == lags and checks.degrees_of_freedom == lags - terms
 }
 
+test "the lags go up to two periods, if that's more than 24" {
+  (period, size, lags) = each(
+    (52, 200, 40),
+    (52, 600, 104),
+    (7, 600, 24),
+    (12, 600, 24),
+    (13, 600, 26),
+    (Int.max_value(), 600, 120),
+  )
+  checks = check_noise(noise(seed: 1, size), terms: 2, period)
+  expect checks.autocorrelations.size == lags and checks.degrees_of_freedom == lags - 2
+}
+
 // The statistic as Ljung and Box define it.
 fn plain_statistic(values: [F64], lags: Size) -> F64 {
   size = F64(values.size)
