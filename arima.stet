@@ -7,6 +7,8 @@ pub module
 
 import ./differencing
 import ./model
+import ./order
+import ./period
 import ./problem
 import ./search
 import ./stats/drift
@@ -20,8 +22,9 @@ pub type Forecast = model.Forecast
 pub type Limits = search.Limits
 pub type Model = model.Model
 pub type NoiseChecks = noise.NoiseChecks
-pub type Order = model.Order
+pub type Order = order.Order
 pub type Outcome = search.Outcome
+pub type Period = period.Period
 pub type Problem = problem.Problem
 
 pub data Report {
@@ -70,7 +73,7 @@ pub fn build(
 
   claim if succeeds { search.was_fitted(result.model) }
   claim if succeeds {
-    every model.fit(_, _, _) returned other { result.model.aicc <= other.aicc }
+    every model.fit(_, _) returned other { result.model.aicc <= other.aicc }
   }
 
   // The search went as far as the caller's limits let it.
@@ -110,8 +113,8 @@ pub fn build(
     result.is_steady() == result.drift_tests[result.model.order.d].is_steady
   }
 
-  claim before model.fit(_, p, q) { model.fit(p: p, q: q) never called }
-  claim before model.fit(differenced, _, _) { differencing.comes_from(differenced, series) }
+  claim before model.fit(_, tried) { model.fit(order: tried) never called }
+  claim before model.fit(differenced, _) { differencing.comes_from(differenced, series) }
 
   (steady, drift_tests) = differencing.make_steady(series, limits.max_d)
   found = search.search(steady, limits)
@@ -128,12 +131,13 @@ pub fn build(
 // doesn't suit the series.
 pub fn fit(series: [F64], order: Order) -> Model fails Problem {
   claim if succeeds {
-    result.order == order and result.residuals.size == series.size - order.d
+    result.order == order
+      and result.residuals.size == series.size - order.d - order.period * order.seasonal_d
   }
 
-  claim before model.fit(differenced, _, _) { differencing.comes_from(differenced, series) }
+  claim before model.fit(differenced, _) { differencing.comes_from(differenced, series) }
 
-  needed = order.d + model.values_needed(order.p, order.q)
+  needed = order.values_needed()
   if series.size < needed { fail :too_short(needed) }
-  model.fit(differencing.difference(series, order.d), order.p, order.q)
+  model.fit(differencing.difference(series, order.d, order.period, order.seasonal_d), order)
 }

@@ -1,18 +1,12 @@
 // A fitted ARIMA model. Only this module can make one.
-import ./arma/estimate { estimate }
+import ./arma/estimate { MeanRule, estimate }
 import ./arma/filter { filter }
 import ./arma/process { Process, is_invertible, is_stationary, next_value }
-import ./differencing { Differenced, fewest_values, undo }
+import ./differencing { Differenced, undo, undo_seasons }
+import ./order { Order }
 import ./problem { Problem }
 import ./stats/distributions { normal_half_width }
 import ./stats/noise { NoiseChecks, check_noise }
-
-// A model's numbers of autoregressive terms (p), differences (d) and moving-average terms (q).
-pub data Order { p: Size, d: Size, q: Size }
-
-pub Order is Shown {
-  fn text(self) -> Text { "ARIMA({@p},{@d},{@q})" }
-}
 
 // Akaike's information criterion, corrected for small samples. Lower is better.
 pub type Aicc = F64 where not it.is_nan()
@@ -20,49 +14,72 @@ pub type Aicc = F64 where not it.is_nan()
 // With x as the differenced series less `mean`, and e as the noise, the model is
 //
 //     x[t] = ar[0] x[t-1] + ar[1] x[t-2] + … + e[t] + ma[0] e[t-1] + ma[1] e[t-2] + …
+//
+// A seasonal model multiplies the polynomial of each side by one whose lags are whole periods. So
+// with period m, `seasonal_ar` alone would give x[t] = seasonal_ar[0] x[t-m] + … + e[t].
 pub type Model {
   pub readonly order: Order,
   pub readonly ar: List<F64>,
   pub readonly ma: List<F64>,
-  // The mean of the differenced series, so for d = 1 it's the drift per step. It's none if the
-  // model leaves it out.
+  pub readonly seasonal_ar: List<F64>,
+  pub readonly seasonal_ma: List<F64>,
+  // The mean of the differenced series, so for d = 1 it's the drift per step, and for D = 1 it's
+  // the rise per season. It's none if the model leaves it out.
   pub readonly mean: F64?,
   // The standard deviation of the noise, allowing for the terms that were estimated.
   pub readonly noise_deviation: F64,
-  // These two are of the differenced series, so they mean nothing beside those of a different d.
-  // Both are infinite for an exact fit.
+  // These two are of the differenced series, so they mean nothing beside those of a different d
+  // or D. Both are infinite for an exact fit.
   pub readonly log_likelihood: F64,
   pub readonly aicc: Aicc,
-  // The errors in predicting one step ahead, for each value of the series from index d.
+  // The errors in predicting one step ahead, for each value of the series from index d + m D.
   pub readonly residuals: List<F64>,
-  // Forecasts start from the filter's predictions of x, and from the last value at each level of
-  // differencing.
+  // Forecasts start from the filter's predictions of x, and from the last value or season at each
+  // level of differencing.
   ahead: List<F64>,
   ends: List<F64>,
+  last_seasons: List<List<F64>>,
 }
   // This doesn't call `is_stable`, since a slip there would then change the rule too.
   claim is_stationary(@ar) and is_invertible(@ma)
+  claim is_stationary(@seasonal_ar) and is_invertible(@seasonal_ma)
   claim @ar.size == @order.p and @ma.size == @order.q and @ends.size == @order.d
-  claim @residuals.size >= @order.p + @order.q + 4
-  claim if @order.d == 0 { @mean is not none }
+  claim @seasonal_ar.size == @order.seasonal_p and @seasonal_ma.size == @order.seasonal_q
+  claim @last_seasons.size == @order.seasonal_d
+  claim @residuals.size >= @order.p + @order.q + @order.seasonal_p + @order.seasonal_q + 4
+  claim if @order.d == 0 and @order.seasonal_d == 0 { @mean is not none }
 
-// Whether every root of both polynomials is further than 1.01 from the origin.
+// Whether every root of each polynomial is further than 1.01 from the origin. The seasonal ones are
+// counted in whole seasons.
 pub fn Model.is_stable(self) -> Bool {
   claim result
 
-  Process { ar: @ar, ma: @ma }.is_stable()
+  @process().is_stable()
 }
 
-// How many values a differenced series needs for these orders.
-pub fn values_needed(p: Size, q: Size) -> Int { p + q + fewest_values }
+fn Model.process(self) -> Process {
+  Process {
+    ar: @ar,
+    ma: @ma,
+    seasonal_ar: @seasonal_ar,
+    seasonal_ma: @seasonal_ma,
+    period: @order.period,
+  }
+}
 
 // Climbs to a peak of the exact likelihood, which isn't always the highest one.
-pub fn fit(series: Differenced, p: Size, q: Size) -> Model fails Problem {
-  require series.values.size >= values_needed(p, q)
+pub fn fit(series: Differenced, order: Order) -> Model fails Problem {
+  proved require is_differenced_for(series, order)
+  require series.original_size() >= order.values_needed()
 
-  claim if succeeds { result.order == Order { p, d: series.d(), q } }
+  claim if succeeds { result.order == order }
   claim if succeeds { result.residuals.size == series.values.size }
   claim if succeeds { identical(result.ends, series.ends) }
+  claim if succeeds { identical(result.last_seasons, series.last_seasons) }
+  claim if succeeds and order.seasonal_d >= 1 and order.d + order.seasonal_d >= 2 {
+    result.mean is none or series.standardized().is_constant()
+  }
+
   claim if succeeds and result.mean is some(mean) { mean.is_finite() }
   claim if succeeds {
     result.noise_deviation.is_finite()
@@ -72,20 +89,17 @@ pub fn fit(series: Differenced, p: Size, q: Size) -> Model fails Problem {
   // A fit is refused for its true reason, and one that's stable is never called unstable.
   claim (fails :not_converged) == (estimate returned none)
   claim (fails :unstable)
-    == any estimate(_, _, _, _) returned some(best) { not best.partials.process().is_stable() }
+    == any estimate(_, _, _) returned some(best) { not best.partials.process().is_stable() }
 
-  order = Order { p, d: series.d(), q }
   values = series.standardized()
-
-  // Without differencing, a model with no mean would depend on where the scale has its zero.
-  found = estimate(values, p, q, needs_mean: order.d == 0) else fail :not_converged
+  found = estimate(values, order, mean_rule(order)) else fail :not_converged
   process = found.partials.process()
   if not process.is_stable() { fail :unstable }
 
   shift = found.shift else -values.center
   filtered = filter(found.partials, values.deviations.map(deviation => deviation - shift))
   size = series.values.size
-  freedom = size - p - q - Int(found.shift is not none)
+  freedom = size - order.coefficient_count() - Int(found.shift is not none)
   deviation = (filtered.residuals.sum(residual => residual * residual) / F64(freedom)).sqrt()
 
   // Going back to the series' units divides the density of each value by the unit.
@@ -94,6 +108,8 @@ pub fn fit(series: Differenced, p: Size, q: Size) -> Model fails Problem {
     order,
     ar: process.ar,
     ma: process.ma,
+    seasonal_ar: process.seasonal_ar,
+    seasonal_ma: process.seasonal_ma,
     mean: found.shift.map(_ => values.unit * (values.center + shift)),
     noise_deviation: values.unit * deviation,
     log_likelihood: found.log_likelihood - rescaling,
@@ -101,6 +117,7 @@ pub fn fit(series: Differenced, p: Size, q: Size) -> Model fails Problem {
     residuals: filtered.residuals.map(residual => values.unit * residual),
     ahead: filtered.ahead.map(prediction => values.unit * prediction),
     ends: series.ends,
+    last_seasons: series.last_seasons,
   }
 
   is_finite = (model.mean else 0.0).is_finite()
@@ -110,11 +127,21 @@ pub fn fit(series: Differenced, p: Size, q: Size) -> Model fails Problem {
   model
 }
 
+fn mean_rule(order: Order) -> MeanRule {
+  differences = order.d + order.seasonal_d
+
+  // Without differencing, a model with no mean would depend on where the scale has its zero.
+  if differences == 0 { return :required }
+  if order.seasonal_d > 0 and differences > 1 { :unwanted } else { :if_better }
+}
+
 // Tests the residuals for autocorrelation that the model has left unexplained.
 pub fn Model.check_residuals(self) -> NoiseChecks {
-  claim identical(result, check_noise(@residuals, @order.p + @order.q))
+  spec terms = @order.p + @order.q + @order.seasonal_p + @order.seasonal_q
 
-  check_noise(@residuals, @ar.size + @ma.size)
+  claim identical(result, check_noise(@residuals, terms, @order.period))
+
+  check_noise(@residuals, @order.coefficient_count(), @order.period)
 }
 
 // The chance that an interval should have of holding the true value, such as 0.95.
@@ -135,13 +162,17 @@ pub fn Model.forecast(self, steps: Size, confidence: Confidence = 0.95) -> List<
     result.size == steps and result.all(forecast => has_only_numbers(forecast))
   }
 
+  process = @process().expanded()
   var centered = copy @ahead.first_items(steps)
-  for _ in centered.size..steps { centered.push(next_value(@ar, centered)) }
-  values = undo(@ends, centered.map(value => value + (@mean else 0.0)))
+  for _ in centered.size..steps { centered.push(next_value(process.ar, centered)) }
+  changes = centered.map(value => value + (@mean else 0.0))
+  values = undo_seasons(@last_seasons, undo(@ends, changes))
 
   // A shock's effect adds up through the differencing just as the values do, but from nothing.
-  shock_weights = Process { ar: @ar, ma: @ma }.expanded().shock_weights(steps)
-  effects = undo(List.filled(@order.d, 0.0), shock_weights)
+  effects = undo_seasons(
+    @last_seasons.map(season => List.filled(season.size, 0.0)),
+    undo(List.filled(@order.d, 0.0), process.shock_weights(steps)),
+  )
 
   half_width = normal_half_width(confidence)
   var forecasts = List<Forecast>(), standard_error = 0.0
@@ -162,4 +193,10 @@ pub spec fn has_only_numbers(forecast: Forecast) -> Bool {
     and forecast.standard_error.is_finite()
     and forecast.low.is_finite()
     and forecast.high.is_finite()
+}
+
+pub spec fn is_differenced_for(series: Differenced, order: Order) -> Bool {
+  order.d == series.d()
+    and order.seasonal_d == series.seasonal_d()
+    and order.period == series.period
 }

@@ -1,8 +1,10 @@
 import ./samples { hormone }
 
 test "a root near the unit circle on either side makes a model unstable" {
-  model = fit(Differenced(hormone), 1, 1)
+  model = fit(Differenced(hormone), Order { p: 1, d: 0, q: 1 })
   expect model.is_stable()
   expect not Model { ..model, ar: [0.995] }.is_stable()
   expect not Model { ..model, ma: [0.995] }.is_stable()
+  expect not Model { ..model, seasonal_ar: [0.995] }.is_stable()
+  expect not Model { ..model, seasonal_ma: [0.995] }.is_stable()
 }

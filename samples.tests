@@ -1,5 +1,7 @@
 // Series that several modules' tests use.
 import random
+import ./order { Order }
+import ./period { Period }
 
 pub fn noise(seed: Int, size: Size) -> List<F64> {
   var rng = random.new(seed)
@@ -67,3 +69,37 @@ pub const users: List<F64> = [
   112, 104, 102, 99, 99, 95, 88, 84, 84, 87, 89, 88, 85, 86, 89, 91, 91, 94, 101, 110, 121, 135,
   145, 149, 156, 165, 171, 175, 177, 182, 193, 204, 208, 210, 215, 222, 228, 226, 222, 220,
 ]
+
+// Airline passengers each month, in thousands, from Box and Jenkins (1976).
+const passengers: List<F64> = [
+  112, 118, 132, 129, 121, 135, 148, 148, 136, 119, 104, 118,
+  115, 126, 141, 135, 125, 149, 170, 170, 158, 133, 114, 140,
+  145, 150, 178, 163, 172, 178, 199, 199, 184, 162, 146, 166,
+  171, 180, 193, 181, 183, 218, 230, 242, 209, 191, 172, 194,
+  196, 196, 236, 235, 229, 243, 264, 272, 237, 211, 180, 201,
+  204, 188, 235, 227, 234, 264, 302, 293, 259, 229, 203, 229,
+  242, 233, 267, 269, 270, 315, 364, 347, 312, 274, 237, 278,
+  284, 277, 317, 313, 318, 374, 413, 405, 355, 306, 271, 306,
+  315, 301, 356, 348, 355, 422, 465, 467, 404, 347, 305, 336,
+  340, 318, 362, 348, 363, 435, 491, 505, 404, 359, 310, 337,
+  360, 342, 406, 396, 420, 472, 548, 559, 463, 407, 362, 405,
+  417, 391, 419, 461, 472, 535, 622, 606, 508, 461, 390, 432,
+]
+
+pub fn airline() -> List<F64> { passengers.map(count => count.ln()) }
+
+// Five weeks and three days of something that rises, and falls off at weekends.
+pub const days: List<F64> = [
+  68, 76, 73, 74, 83, 50, 38, 74, 77, 76, 75, 82, 50, 35, 77, 78, 72, 76, 87, 57, 42,
+  81, 85, 82, 84, 90, 58, 42, 80, 87, 87, 86, 100, 62, 49, 89, 92, 90,
+]
+
+// ARIMA(p,d,q)(P,D,Q)[period].
+pub fn seasonal_order(
+  ordinary: (Size, Size, Size),
+  seasonal: (Size, Size, Size),
+  period: Period,
+) -> Order {
+  ((p, d, q), (seasonal_p, seasonal_d, seasonal_q)) = (ordinary, seasonal)
+  Order { p, d, q, seasonal_p, seasonal_d, seasonal_q, period }
+}

@@ -1,7 +1,8 @@
 // Walks from order to neighboring order for as long as AICc improves (Hyndman and Khandakar, 2008).
 // It works on one differenced series, so every model that it compares has the same d.
 import ./differencing { Differenced }
-import ./model { Aicc, Model, Order, fit, values_needed }
+import ./model { Aicc, Model, fit }
+import ./order { Order }
 import ./problem { Problem }
 
 // The search jumps no further than this, since a large limit may only mean that the caller has
@@ -37,8 +38,8 @@ pub type Search { pub readonly best: Model, pub readonly history: List<Attempt> 
 
 pub fn search(series: Differenced, limits: Limits) -> Search fails Problem {
   // This is about the fitting itself, and not just what the history says of it.
-  claim before fit(_, p, q) { fit(p: p, q: q) never called }
-  claim before fit(fitted, _, _) { identical(fitted, series) }
+  claim before fit(_, tried) { fit(order: tried) never called }
+  claim before fit(fitted, _) { identical(fitted, series) }
   claim if succeeds {
     has_every_fit(result.history) and result.history.size == fit.calls.size
   }
@@ -61,7 +62,7 @@ pub fn search(series: Differenced, limits: Limits) -> Search fails Problem {
   }
 
   // White noise has no coefficients to diverge or be unstable, so there's always a best model.
-  var state = Search(fit(series, 0, 0))
+  var state = Search(fit(series, Order { p: 0, d: series.d(), q: 0 }))
   if series.is_constant() { return state }  // Nothing can beat an exact fit.
 
   state.walk(series, limits, [(1, 0), (0, 1), (min(limits.max_p, 2), min(limits.max_q, 2))])
@@ -85,9 +86,9 @@ fn Search.walk(edit self, series: Differenced, limits: Limits, starts: [(Int, In
   proved require is_within(self, series, limits)
 
   claim is_within(self, series, limits) and keeps_attempts(old @history, @history)
-  claim before fit(fitted, _, _) { identical(fitted, series) }
-  claim before fit(_, p, q) {
-    not has_tried(old @history, p, q) and fit(p: p, q: q) never called
+  claim before fit(fitted, _) { identical(fitted, series) }
+  claim before fit(_, tried) {
+    not has_tried(old @history, tried.p, tried.q) and fit(order: tried) never called
   }
 
   claim if succeeds { @history.size == old @history.size + fit.calls.size }
@@ -165,9 +166,9 @@ fn Search.attempt(edit self, series: Differenced, limits: Limits, pairs: [(Int, 
   proved require is_within(self, series, limits)
 
   claim is_within(self, series, limits) and keeps_attempts(old @history, @history)
-  claim before fit(fitted, _, _) { identical(fitted, series) }
-  claim before fit(_, p, q) {
-    not has_tried(old @history, p, q) and fit(p: p, q: q) never called
+  claim before fit(fitted, _) { identical(fitted, series) }
+  claim before fit(_, tried) {
+    not has_tried(old @history, tried.p, tried.q) and fit(order: tried) never called
   }
 
   claim if succeeds { @history.size == old @history.size + fit.calls.size }
@@ -181,11 +182,11 @@ fn Search.attempt(edit self, series: Differenced, limits: Limits, pairs: [(Int, 
     invariant has_every_fit(@history) and has_tried_all(@history, pairs[..at], series, limits)
 
     if not (0 <= p <= limits.max_p and 0 <= q <= limits.max_q) { continue }
-    if series.values.size < values_needed(p, q) { continue }
     order = Order { p, d: series.d(), q }
+    if series.original_size() < order.values_needed() { continue }
     if @history.any(earlier => earlier.order == order) { continue }
 
-    candidate = fit(series, p, q) catch problem {
+    candidate = fit(series, order) catch problem {
       @history.push(Attempt { order, outcome: rejection(problem) })
       continue
     }
@@ -338,17 +339,14 @@ spec fn keeps_attempts(earlier: [Attempt], later: [Attempt]) -> Bool {
 
 // Each fit so far is in the history, with its own score or its own reason for having none.
 pub spec fn has_every_fit(history: [Attempt]) -> Bool {
-  (every fit(_, p, q) returned fitted {
+  (every fit(_, order) returned fitted {
     any attempt in history {
-      attempt.order.p == p
-        and attempt.order.q == q
-        and attempt.outcome is :scored(aicc)
-        and aicc == fitted.aicc
+      attempt.order == order and attempt.outcome is :scored(aicc) and aicc == fitted.aicc
     }
   })
-    and every fit(_, p, q) failed problem {
+    and every fit(_, order) failed problem {
       any attempt in history {
-        attempt.order.p == p and attempt.order.q == q and is_reason(attempt.outcome, problem)
+        attempt.order == order and is_reason(attempt.outcome, problem)
       }
     }
 }
@@ -362,5 +360,5 @@ spec fn is_reason(outcome: Outcome, problem: Problem) -> Bool {
 }
 
 pub spec fn was_fitted(best: Model) -> Bool {
-  any fit(_, _, _) returned fitted { identical(fitted, best) }
+  any fit(_, _) returned fitted { identical(fitted, best) }
 }

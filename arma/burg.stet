@@ -1,20 +1,23 @@
 // Estimates an autoregression directly, by Burg's method, as a place for the optimizer to start.
 import math
+import ../period { Period }
 
 // A perfect cycle has a partial autocorrelation of 1 or -1, where there's no likelihood.
 const largest_partial = 0.999999
 
-// Returns the partial autocorrelations at lags 1 to `count`, of values whose mean is about 0.
-pub fn partial_autocorrelations(values: [F64], count: Size) -> List<F64> {
-  require count < values.size
+// Returns the partial autocorrelations at lags of 1 to `count` periods, of values whose mean is
+// about
+// 0.
+pub fn partial_autocorrelations(values: [F64], count: Size, period: Period = 1) -> List<F64> {
+  require count * period < values.size
 
   claim result.size == count
 
   // These are the errors in predicting each value from those before it, and from those after it.
   var forward = copy values, backward = copy values, partials = List<F64>()
   for _ in 0..count {
-    _ = forward.remove(0)
-    _ = backward.pop()
+    forward.remove_range(0, period)
+    backward.truncate(forward.size)
     squares = math.dot(forward, forward) + math.dot(backward, backward)
 
     // Where no error is left, another lag has nothing to explain.

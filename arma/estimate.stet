@@ -1,4 +1,5 @@
-// Finds the coefficients with the best penalized likelihood, for one pair of orders.
+// Finds the coefficients with the best penalized likelihood, for one order.
+import ../order { Order }
 import ../stats/minimize { minimize }
 import ../stats/standard { Standard }
 import ./burg { partial_autocorrelations }
@@ -13,32 +14,40 @@ const decisive_gain = 100.0
 // out, which makes it 0. Everything is in standard units.
 pub data Estimate { partials: Partials, shift: F64?, log_likelihood: F64, aicc: F64 }
 
+// Whether a model has a mean. An exact fit has one if it needs it, even where it's `:unwanted`.
+pub type MeanRule = required | if_better | unwanted
+
 // Returns none if the optimizer doesn't converge.
-pub fn estimate(values: Standard, p: Size, q: Size, needs_mean: Bool) -> Estimate? {
-  claim if result is some(found) { found.partials.ar.size == p and found.partials.ma.size == q }
-  claim if needs_mean and result is some(found) { found.shift is not none }
+pub fn estimate(values: Standard, order: Order, mean_rule: MeanRule) -> Estimate? {
+  claim if result is some(found) { has_order(found.partials, order) }
+  claim if mean_rule is :required and result is some(found) { found.shift is not none }
+  claim if mean_rule is :unwanted and result is some(found) {
+    found.shift is none or values.is_constant()
+  }
 
   // A constant series has no noise, so its mean fits it exactly. One of zeros needs no mean.
   if values.is_constant() {
     return Estimate {
-      partials: partials_at(List.filled(p + q, 0.0), p),
-      shift: if needs_mean or values.center != 0.0 { 0.0 } else { none },
+      partials: partials_at(List.filled(order.coefficient_count(), 0.0), order),
+      shift: if mean_rule is :required or values.center != 0.0 { 0.0 } else { none },
       log_likelihood: F64.infinity(),
       aicc: -F64.infinity(),
     }
   }
 
+  start = starting_position(values, order)
+  if mean_rule is :unwanted { return climb(values, start, order, has_mean: false) }
+
   // A mean changes which coefficients are best, so each choice is judged at its own peak.
-  start = starting_position(values, p, q)
-  with_mean = climb(values, start, p, has_mean: true)
-  if needs_mean { return with_mean }
+  with_mean = climb(values, start, order, has_mean: true)
+  if mean_rule is :required { return with_mean }
   if with_mean is some(found)
       and has_decisive_mean(values, found.partials)
-      and has_decisive_mean(values, partials_at(start, p)) {
+      and has_decisive_mean(values, partials_at(start, order)) {
     return with_mean
   }
 
-  without = climb(values, start, p, has_mean: false) else return with_mean
+  without = climb(values, start, order, has_mean: false) else return with_mean
   if not without.is_stable() { return with_mean }
 
   // An unstable fit has no score to beat. But a trend mustn't be dropped for that, so leaving the
@@ -59,32 +68,42 @@ fn has_decisive_mean(values: Standard, partials: Partials) -> Bool {
   without.aicc - evaluate(values, partials, has_mean: true).aicc > decisive_gain
 }
 
-fn climb(values: Standard, start: [F64], p: Size, has_mean: Bool) -> Estimate? {
-  claim if result is some(found) {
-    found.partials.ar.size == p and found.partials.ma.size == start.size - p
-  }
-
+fn climb(values: Standard, start: [F64], order: Order, has_mean: Bool) -> Estimate? {
+  claim if result is some(found) { has_order(found.partials, order) }
   claim if result is some(found) { (found.shift is not none) == has_mean }
 
   size = F64(values.deviations.size)
   best = try minimize(start, position => {
-    evaluate(values, partials_at(position, p), has_mean).aicc / (2.0 * size)
+    evaluate(values, partials_at(position, order), has_mean).aicc / (2.0 * size)
   })
 
-  evaluate(values, partials_at(best.position, p), has_mean)
+  evaluate(values, partials_at(best.position, order), has_mean)
 }
 
 // From white noise, the climb for a smooth series would overshoot to the unit circle, where the
 // likelihood has too few digits left to lead it back.
-fn starting_position(values: Standard, p: Size, q: Size) -> List<F64> {
-  partial_autocorrelations(values.deviations, p).map(x => x.atanh()) + List.filled(q, 0.0)
+fn starting_position(values: Standard, order: Order) -> List<F64> {
+  ordinary = partial_autocorrelations(values.deviations, order.p)
+  seasonal = partial_autocorrelations(values.deviations, order.seasonal_p, order.period)
+  (ordinary + seasonal).map(x => x.atanh()) + List.filled(order.q + order.seasonal_q, 0.0)
 }
 
 // Maps any position to partial autocorrelations. An autoregression has no likelihood on the unit
 // circle, so tanh keeps it off. A moving average's maximum is often right on it, and sin gets there
 // in a few steps.
-fn partials_at(position: [F64], p: Size) -> Partials {
-  Partials { ar: position[..p].map(x => x.tanh()), ma: position[p..].map(x => x.sin()) }
+fn partials_at(position: [F64], order: Order) -> Partials {
+  require position.size == order.coefficient_count()
+
+  claim has_order(result, order)
+
+  (ar, ma) = (position[..order.p + order.seasonal_p], position[order.p + order.seasonal_p..])
+  Partials {
+    ar: ar[..order.p].map(x => x.tanh()),
+    ma: ma[..order.q].map(x => x.sin()),
+    seasonal_ar: ar[order.p..].map(x => x.tanh()),
+    seasonal_ma: ma[order.q..].map(x => x.sin()),
+    period: order.period,
+  }
 }
 
 // Scores these coefficients, at the best mean for them or with none.
@@ -95,7 +114,7 @@ fn evaluate(values: Standard, partials: Partials, has_mean: Bool) -> Estimate {
   likelihood = Likelihood(partials, values.deviations)
   shift: F64? = if has_mean { likelihood.best_mean() } else { none }
   log_likelihood = likelihood.log_at(shift else -values.center)
-  terms = partials.ar.size + partials.ma.size + Int(has_mean)
+  terms = partials.count() + Int(has_mean)
   Estimate {
     partials,
     shift,
@@ -110,4 +129,11 @@ fn aicc(log_likelihood: F64, terms: Int, size: Size) -> F64 {
 
   parameters = F64(terms + 1)  // The variance is one too.
   2.0 * parameters * F64(size) / (F64(size) - parameters - 1.0) - 2.0 * log_likelihood
+}
+
+pub spec fn has_order(partials: Partials, order: Order) -> Bool {
+  partials.ar.size == order.p
+    and partials.ma.size == order.q
+    and partials.seasonal_ar.size == order.seasonal_p
+    and partials.seasonal_ma.size == order.seasonal_q
 }

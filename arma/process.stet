@@ -99,6 +99,8 @@ pub data Partials {
   period: Period = 1,
 }
 
+pub fn Partials.count(self) -> Int { @ar.size + @ma.size + @seasonal_ar.size + @seasonal_ma.size }
+
 pub fn Partials.process(self) -> Process {
   Process {
     ar: autoregression(@ar),

@@ -49,7 +49,7 @@ fn PlainSearch.climb(edit self) {
 }
 
 fn PlainSearch.is_hemmed_in(self) -> Bool {
-  Order { p, d, q } = @best()
+  Order { p, d, q, .. } = @best()
   larger = [(p + 1, q), (p, q + 1), (p + 1, q + 1)].filter(pair => @allows(pair.0, pair.1))
   outcomes = larger.map(pair => outcome_of(@series, Order { p: pair.0, d, q: pair.1 }))
   outcomes.size > 0

@@ -1,6 +1,10 @@
 import arima { Order, Outcome, Problem }
 
 expect "{Order { p: 3, d: 1, q: 2 }}" == "ARIMA(3,1,2)"
+expect "{Order { p: 0, d: 1, q: 0, period: 4 }}" == "ARIMA(0,1,0)(0,0,0)[4]"
+
+expect "{Order { p: 1, d: 2, q: 3, seasonal_p: 4, seasonal_d: 5, seasonal_q: 6, period: 12 }}"
+  == "ARIMA(1,2,3)(4,5,6)[12]"
 
 expect "{Outcome.scored(514.552)}" == "AICc 514.55"
 expect "{Outcome.unstable}" == "unstable"

@@ -1,0 +1,54 @@
+import arima { Period }
+import sim
+import tasks
+import ../samples { airline, all_near, days, noise, seasonal_order }
+
+test "the airline series gets its well-known fit and forecasts" {
+  model = arima.fit(airline(), seasonal_order((0, 1, 1), (0, 1, 1), 12))
+  expect all_near(model.ma + model.seasonal_ma, [-0.402, -0.557], 1e-3) and model.mean is none
+  expect model.aicc.is_near(-483.20, 0.01) and model.residuals.size == 131
+
+  checks = model.check_residuals()
+  expect checks.autocorrelations.size == 24 and checks.degrees_of_freedom == 22
+  expect checks.p_value.is_near(0.35, 0.01) and checks.looks_like_noise
+
+  forecasts = model.forecast(13)
+  chosen = [1, 2, 12, 13].map(step => forecasts[step - 1])
+  expect all_near(chosen.map(each => each.value), [6.110, 6.054, 6.168, 6.206], 1e-3)
+  expect all_near(chosen.map(each => each.standard_error), [0.037, 0.043, 0.082, 0.091], 1e-3)
+}
+
+test "a seasonal coefficient's margin is counted in whole seasons" {
+  model = arima.fit(airline(), seasonal_order((0, 1, 1), (1, 0, 0), 12))
+  expect model.is_stable() and all_near(model.seasonal_ar, [0.930], 1e-3)
+  expect model.mean is none and model.aicc.is_near(-470.22, 0.01)
+
+  expect arima.fit(days, seasonal_order((1, 0, 0), (0, 1, 1), 7)) fails :unstable
+}
+
+test "each seasonal term or difference needs another season of values" {
+  expect arima.fit(airline()[..29], seasonal_order((0, 1, 1), (0, 1, 1), 12)) fails :too_short(30)
+  expect arima.fit(days, seasonal_order((1, 2, 3), (2, 1, 2), 7)) fails :too_short(45)
+  expect arima.fit(days[..11], seasonal_order((0, 0, 0), (0, 1, 0), 7)).residuals.size == 4
+
+  (count, period) = each((1, Int.max_value()), (1 << 56, 1 << 56))
+  expect arima.fit(days, seasonal_order((0, 0, 0), (count, count, count), period)) fails :too_short(
+    needed
+  ) and needed == Int.max_value()
+}
+
+test "a model is checked at up to two periods of lags" {
+  (period, size, lags) = each((52, 200, 40), (52, 600, 104), (7, 600, 24))
+  model = arima.fit(noise(seed: 1, size), seasonal_order((1, 0, 0), (0, 0, 1), period))
+  expect model.check_residuals().autocorrelations.size == lags
+  expect model.check_residuals().degrees_of_freedom == lags - 2
+}
+
+test "period 0 is refused, and so is a seasonal order with period 1" {
+  expect Period.of(each(0, -12)) is none and Period.of(1) is not none
+
+  sim.allow_panics(1)
+  seasonal: (Size, Size, Size) = each((1, 0, 0), (0, 1, 0), (0, 0, 1))
+  expect tasks.isolated(() => seasonal_order((0, 0, 0), seasonal, 1)) fails _
+  expect tasks.isolated(() => seasonal_order((0, 0, 0), seasonal, 2)) succeeds
+}
