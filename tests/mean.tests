@@ -1,6 +1,6 @@
 import arima { Order }
 import math
-import ../samples { arma, noise, summed }
+import ../samples { arma, noise, seasonal_order, summed }
 
 test "without differencing there's a mean, even if it's 0" {
   half = noise(seed: 1, size: 30)
@@ -202,4 +202,53 @@ test "an order that's stable with a mean is never refused for being unstable wit
     _ = arima.fit(changes, Order { p: 1, d: 0, q: 0 }) catch :unstable { continue }
     expect arima.fit(summed([0.0] + changes), Order { p: 1, d: 1, q: 0 }).order.p == 1
   }
+}
+
+// Returns a series whose differences at lag 4 are the changes.
+fn summed_by_season(changes: [F64]) -> List<F64> {
+  var series: List<F64> = [3, 10, 4, 1]
+  for at, change in changes { series.push(series[at] + change) }
+  series
+}
+
+test "seasonal terms with no difference of either kind have a mean, even if it's 0" {
+  half = noise(seed: 1, size: 30)
+  model = arima.fit(half + half.map(value => -value), seasonal_order((0, 0, 0), (1, 0, 0), 4))
+  expect model.mean is some(mean) and mean.is_near(0.0, 0.1)
+}
+
+test "after one seasonal difference there's a mean exactly when that lowers the AICc" {
+  var kept = 0
+  for hundredths in -100..100 {
+    changes = noise(seed: 1, size: 20).map(change => change + F64(hundredths) / 100.0)
+    model = arima.fit(summed_by_season(changes), seasonal_order((0, 0, 0), (0, 1, 0), 4))
+    is_better = plain_aicc(changes, changes.sum() / 20.0, 2.0) < plain_aicc(changes, 0.0, 1.0)
+    expect (model.mean is not none) == is_better
+    kept += Int(is_better)
+  }
+
+  expect 50 < kept < 150
+}
+
+test "a seasonal difference and any second one leave no mean, unless the fit is exact" {
+  (d, seasonal_d, has_mean) = each((1, 1, false), (2, 1, false), (0, 2, false), (2, 0, true))
+  for spread in [1.0, 0.0] {
+    var series = noise(seed: 1, size: 20).map(change => spread * change + 50.0)
+    for _ in 0..d { series = summed([0.0] + series) }
+    for _ in 0..seasonal_d { series = summed_by_season(series) }
+
+    model = arima.fit(series, seasonal_order((0, d, 0), (0, seasonal_d, 0), 4))
+    if spread == 0.0 {
+      expect model.mean == 50.0 and model.aicc == -F64.infinity()
+    } else {
+      expect (model.mean is not none) == has_mean
+    }
+  }
+}
+
+test "a pattern on a level is an exact fit with no mean, whatever its terms" {
+  order = seasonal_order((1, each(0, 1), 0), (each(0, 1), 1, each(0, 1)), 4)
+  model = arima.fit(summed_by_season([0.0; 19]), order)
+  expect model.mean is none and model.aicc == -F64.infinity()
+  expect model.forecast(2).map(each => (each.low, each.high)) == [(1.0, 1.0), (3.0, 3.0)]
 }

@@ -3,7 +3,7 @@
 import arima { Order }
 import math
 import random
-import ../samples { all_near, arma, product, summed }
+import ../samples { all_near, arma, product, seasonal_order, spread, summed }
 
 // The weights of e[t], e[t-1], … in x[t].
 fn weights_of(ar: [F64], ma: [F64], count: Size) -> List<F64> {
@@ -187,4 +187,108 @@ test "a stable process is fitted, and at least as well as by its own coefficient
 test "a fit doesn't stop short where the likelihood has few digits" {
   ar = [4.25, -7.225, 6.14125, -2.61003125, 0.4437053125]
   expect_as_likely_as_its_source(seed: each(1, 2), ar, ma: [1.2, 0.8])
+}
+
+// Returns the autoregression that has the same effect as two others, one after the other.
+fn in_series(first: [F64], second: [F64]) -> List<F64> {
+  polynomial = product([1.0] + first.map(term => -term), [1.0] + second.map(term => -term))
+  polynomial[1..].map(term => -term)
+}
+
+data Lags { ar: List<F64>, ma: List<F64> }
+
+// Takes the coefficients in the order p, q, P, Q, and gives one for every lag.
+fn multiplied_out(order: Order, terms: [F64]) -> Lags {
+  (ordinary, seasonal) = (terms[..order.p + order.q], terms[order.p + order.q..])
+  seasonal_ma = spread(seasonal[order.seasonal_p..], order.period)
+  Lags {
+    ar: in_series(ordinary[..order.p], spread(seasonal[..order.seasonal_p], order.period)),
+    ma: product([1.0] + ordinary[order.p..], [1.0] + seasonal_ma)[1..],
+  }
+}
+
+fn terms_of(model: arima.Model) -> List<F64> {
+  model.ar + model.ma + model.seasonal_ar + model.seasonal_ma
+}
+
+// Returns the autoregression that has the same effect as both kinds of differencing.
+fn summing_for(order: Order) -> List<F64> {
+  var summing = with_differencing([], order.d)
+  for _ in 0..order.seasonal_d { summing = in_series(summing, spread([1.0], order.period)) }
+  summing
+}
+
+// With period 2, the ordinary lags run into the seasonal ones. Both periods are less than `steps`.
+fn each_seasonal_sample() -> Sample {
+  (p, q, seasonal_p, seasonal_q) = each((0, 0, 2, 0), (0, 1, 0, 2), (2, 0, 1, 1), (1, 1, 1, 0))
+  (d, seasonal_d) = each((0, 0), (1, 0), (0, 1), (1, 1), (0, 2))
+  (period, unit, mean) = each((2, 5000.0, 0.0), (5, 0.0003, 0.3))
+  order = seasonal_order((p, d, q), (seasonal_p, seasonal_d, seasonal_q), period)
+  terms = [0.6, -0.3][..p] + [0.4][..q] + [0.5, -0.3][..seasonal_p] + [0.3, 0.2][..seasonal_q]
+  Lags { ar, ma } = multiplied_out(order, terms)
+  changes = arma(seed: 4, size: 90, ar, ma).map(value => unit * (value + mean))
+
+  summing = summing_for(order)
+  var series = List.filled_by(summing.size, at => unit * F64(at * at % 7))
+  for change in changes {
+    series.push(change + math.dot(summing, series.last_items(summing.size).reversed()))
+  }
+
+  Sample { changes, series, order, unit }
+}
+
+test "a seasonal model's residuals, noise and scores are those of its coefficients" {
+  Sample { changes, series, order, unit } = each_seasonal_sample()
+  model = arima.fit(series, order)
+  Lags { ar, ma } = multiplied_out(order, terms_of(model))
+  expected = plain(changes, ar, ma, model.mean else 0.0)
+  expect all_near(model.residuals, expected.residuals, 1e-8 * unit)
+  expect model.log_likelihood.is_near(expected.log_likelihood, 1e-7)
+
+  terms = F64(terms_of(model).size + Int(model.mean is not none))
+  squares = math.dot(expected.residuals, expected.residuals)
+  expect model.noise_deviation.is_near((squares / (90.0 - terms)).sqrt(), 1e-8 * unit)
+
+  penalty = 2.0 * (terms + 1.0) + 2.0 * (terms + 1.0) * (terms + 2.0) / (90.0 - terms - 2.0)
+  expect model.aicc.is_near(penalty - 2.0 * expected.log_likelihood, 1e-6)
+}
+
+test "a seasonal model's forecasts and intervals undo both kinds of differencing" {
+  Sample { changes, series, order, unit } = each_seasonal_sample()
+  model = arima.fit(series, order)
+  Lags { ar, ma } = multiplied_out(order, terms_of(model))
+  ahead = plain(changes, ar, ma, model.mean else 0.0).ahead
+  summing = summing_for(order)
+  weights = weights_of(in_series(ar, summing), ma, steps)
+
+  var longer = copy series
+  for at, forecast in model.forecast(steps) {
+    value = ahead[at] + math.dot(summing, longer.last_items(summing.size).reversed())
+    longer.push(value)
+
+    error = model.noise_deviation * math.dot(weights[..at + 1], weights[..at + 1]).sqrt()
+    expect all_near([forecast.value, forecast.standard_error], [value, error], 1e-7 * unit)
+  }
+}
+
+test "a seasonal fit is at a peak of the likelihood" {
+  Sample { changes, series, order, .. } = each_seasonal_sample()
+  model = arima.fit(series, order)
+  for at in 0..terms_of(model).size {
+    for nudge in [-1e-3, 1e-3] {
+      var moved = terms_of(model)
+      moved[at] += nudge
+      Lags { ar, ma } = multiplied_out(order, moved)
+      expect plain(changes, ar, ma, model.mean else 0.0).log_likelihood < model.log_likelihood
+    }
+  }
+}
+
+test "a smooth seasonal process is fitted, and at least as well as by its own coefficients" {
+  (p, (period, seasonal), seed) = (each(1..=4), each((4, 0.8), (12, -0.6), (12, 0.7)), each(0..4))
+  var rng = random.new(seed)
+  order = seasonal_order((p, 0, 0), (1, 0, 0), period)
+  ar = multiplied_out(order, draw_persistent(edit rng, p) + [seasonal]).ar
+  series = arma(seed, size: 200, ar, ma: [])
+  expect arima.fit(series, order).log_likelihood >= plain(series, ar, [], 0.0).log_likelihood
 }
