@@ -8,15 +8,19 @@ pub data Standard { unit: F64, center: F64, deviations: List<F64> }
 pub fn standardize(values: [F64]) -> Standard {
   require not values.is_empty()
 
-  // Dividing by a power of two loses no digits.
-  (_, exponent) = largest_magnitude(values).frexp()
-  unit = F64(1).ldexp(exponent - 1)
+  unit = unit_of(values)
 
   // Measuring from the first value keeps the digits of small changes on a high level.
   first = values[0] / unit
   offsets = values.map(value => value / unit - first)
   shift = mean(offsets)
   Standard { unit, center: first + shift, deviations: offsets.map(offset => offset - shift) }
+}
+
+// Returns a power of two near the largest of the values. Dividing by that loses no digits.
+pub fn unit_of(values: [F64]) -> F64 {
+  (_, exponent) = largest_magnitude(values).frexp()
+  F64(1).ldexp(exponent - 1)
 }
 
 pub fn Standard.is_constant(self) -> Bool { @deviations.all(deviation => deviation == 0.0) }

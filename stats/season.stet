@@ -1,0 +1,68 @@
+// Measures how much of a series' movement around its trend comes back every season.
+import math
+import ../period { Period }
+import ./standard { standardize, unit_of }
+
+const seasonal_strength = 0.5
+
+// The strength is 1 for a pattern that repeats exactly, and near 0, on either side, if there's
+// none.
+pub data SeasonTest { strength: F64, is_seasonal: Bool }
+
+// `rounding` is how far rounding alone could have put two of the values apart.
+pub fn test_for_season(values: [F64], period: Period, rounding: F64) -> SeasonTest {
+  require period <= values.size / 3
+
+  claim result.is_seasonal == (result.strength > 0.5)
+
+  unit = unit_of(values)
+  left = without_trend(values.map(value => value / unit), period)
+
+  // Each of those has the rounding of a value, and that of an average.
+  is_flat = left.all(value => value.is_near(left[0], 2.0 * rounding / unit))
+  strength = if is_flat { 0.0 } else { strength_of(standardize(left).deviations, period) }
+  SeasonTest { strength, is_seasonal: strength > seasonal_strength }
+}
+
+// Subtracts the centered moving average of one period from each value that has one. The sums are
+// exact, since on a high level or a steep trend their rounding could hide a pattern, or pass for
+// one.
+fn without_trend(values: [F64], period: Period) -> List<F64> {
+  // The average is that of two windows, which are one apart if the period is even, and else the
+  // same.
+  second = 1 - period % 2
+  weight = 2.0 * F64(period)
+  var windows = math.ExactSum.new(), left = List<F64>()
+  windows.add_all(values[..period - 1])
+  windows.add_all(values[second..second + period - 1])
+  for start in 0..=values.size - period - second {
+    windows.add(values[start + period - 1])
+    windows.add(values[start + second + period - 1])
+
+    var excess = copy windows
+    excess.add_product(-weight, values[start + period / 2])
+    left.push(-excess.value() / weight)
+
+    windows.add(-values[start])
+    windows.add(-values[start + second])
+  }
+
+  left
+}
+
+// The deviations are from their overall mean.
+fn strength_of(deviations: [F64], period: Period) -> F64 {
+  var totals = List.filled(period, 0.0), counts = List.filled(period, 0.0)
+  for at, deviation in deviations {
+    totals[at % period] += deviation
+    counts[at % period] += 1.0
+  }
+
+  var within = 0.0
+  for at, deviation in deviations {
+    within += (deviation - totals[at % period] / counts[at % period]).powi(2)
+  }
+
+  size = deviations.size
+  1.0 - (within / F64(size - period)) / (math.dot(deviations, deviations) / F64(size - 1))
+}
