@@ -13,6 +13,7 @@ import ./problem
 import ./search
 import ./stats/drift
 import ./stats/noise
+import ./stats/season
 
 pub type Aicc = model.Aicc
 pub type Attempt = search.Attempt
@@ -26,10 +27,13 @@ pub type Order = order.Order
 pub type Outcome = search.Outcome
 pub type Period = period.Period
 pub type Problem = problem.Problem
+pub type SeasonTest = season.SeasonTest
 
 pub data Report {
   model: Model,
-  // The tests of the series after 0, 1, … d differences.
+  // It's none with period 1, or fewer than three periods of values.
+  season_test: SeasonTest? = none,
+  // The tests of the series after any seasonal difference, and then 0, 1, … d ordinary ones.
   drift_tests: List<DriftTest>,
   checks: NoiseChecks,
   // Every order that was fitted, from first to last.
@@ -41,12 +45,13 @@ pub data Report {
 pub fn Report.is_steady(self) -> Bool { @drift_tests.any(each => each.is_steady) }
 
 // Chooses a model for a series of evenly spaced values, oldest first, and forecasts the next
-// `steps`.
+// `steps`. If the series has seasons, give the `period` of one, such as 12 for months.
 pub fn build(
   series: [F64],
   steps: Size,
   limits: Limits = Limits {},
   confidence: Confidence = 0.95,
+  period: Period = 1,
 ) -> Report fails Problem {
   claim terminates
   claim if succeeds { search.has_no_repeats(result.history) }
@@ -54,10 +59,11 @@ pub fn build(
   claim if succeeds { search.beats_earlier_fits(result.model, result.history) }
   claim if succeeds {
     every attempt in result.history {
-      attempt.order.d == result.model.order.d
+      search.is_comparable(attempt.order, result.model.order)
         and attempt.order.p <= limits.max_p
         and attempt.order.d <= limits.max_d
         and attempt.order.q <= limits.max_q
+        and attempt.order.seasonal_d <= limits.max_seasonal_d
     }
   }
 
@@ -78,7 +84,7 @@ pub fn build(
 
   // The search went as far as the caller's limits let it.
   claim if succeeds {
-    any differencing.make_steady(_, _) returned (steady, _) {
+    any differencing.make_steady(_, _, _, _) returned (steady, _) {
       steady.is_constant()
         or (search.has_tried_starts(result.history, steady, limits)
           and search.has_tried_neighbors(result.history, result.model.order, steady, limits))
@@ -87,7 +93,7 @@ pub fn build(
 
   // If the checks fail and refused orders block the way, no order of up to five terms went untried.
   claim if succeeds and not result.checks.looks_like_noise {
-    any differencing.make_steady(_, _) returned (steady, _) {
+    any differencing.make_steady(_, _, _, _) returned (steady, _) {
       steady.is_constant()
         or not search.is_walled_off(result.history, result.model.order)
         or search.has_tried_small_orders(result.history, steady, limits)
@@ -101,12 +107,26 @@ pub fn build(
 
   claim if succeeds { identical(result.checks, result.model.check_residuals()) }
 
-  // The series was differenced until it first tested as steady, or a limit was reached.
+  // It was differenced by season just when the test and the limit call for that, and only once.
+  claim if succeeds {
+    result.model.order.period == period
+      and (result.season_test is none) == (period == 1 or series.size < 3 * period)
+      and result.model.order.seasonal_d == Int(
+        result.season_test is some(outcome) and outcome.strength > 0.5 and limits.max_seasonal_d > 0
+      )
+  }
+
+  claim if succeeds and result.season_test is some(outcome) {
+    outcome.is_seasonal == (outcome.strength > 0.5)
+  }
+
+  // Then it was differenced until it first tested as steady, or a limit was reached.
   claim if succeeds {
     d = result.model.order.d
+    left = series.size - period * result.model.order.seasonal_d - d
     result.drift_tests.size == d + 1
       and (every pass in 0..d { not result.drift_tests[pass].is_steady })
-      and (result.drift_tests[d].is_steady or d == limits.max_d or series.size - d == 4)
+      and (result.drift_tests[d].is_steady or d == limits.max_d or left == 4)
   }
 
   claim if succeeds {
@@ -116,10 +136,13 @@ pub fn build(
   claim before model.fit(_, tried) { model.fit(order: tried) never called }
   claim before model.fit(differenced, _) { differencing.comes_from(differenced, series) }
 
-  (steady, drift_tests) = differencing.make_steady(series, limits.max_d)
+  season_test = differencing.measure_season(series, period)
+  seasonal_d = min(Int(season_test?.is_seasonal else false), limits.max_seasonal_d)
+  (steady, drift_tests) = differencing.make_steady(series, limits.max_d, period, seasonal_d)
   found = search.search(steady, limits)
   Report {
     model: found.best,
+    season_test,
     drift_tests,
     checks: found.best.check_residuals(),
     history: found.history,

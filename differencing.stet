@@ -2,6 +2,7 @@
 import ./period { Period }
 import ./problem { Problem }
 import ./stats/drift { DriftTest, test_for_drift }
+import ./stats/season { SeasonTest, test_for_season }
 import ./stats/standard { Standard, largest_magnitude, standardize }
 
 // The smallest model has a constant and a variance, and AICc needs two values more than that.
@@ -140,10 +141,35 @@ fn without_season(series: [F64], period: Period, seasonal_d: Size) -> Difference
   differenced
 }
 
-// Returns the differenced series, and the test that was made before each pass and after the last.
-pub fn make_steady(series: [F64], max_d: Size) -> (Differenced, List<DriftTest>) fails Problem {
+// Returns none if there's no season, or too few seasons to tell a pattern from chance.
+pub fn measure_season(series: [F64], period: Period) -> SeasonTest? fails Problem {
+  claim if succeeds {
+    (result is none) == (period == 1 or series.size < 3 * period)
+  }
+
+  claim if succeeds and result is some(outcome) { outcome.is_seasonal == (outcome.strength > 0.5) }
+
+  if period == 1 or period > series.size / 3 { return none }
+  test_for_season(series, period, Differenced(series).rounding)
+}
+
+// Takes the seasonal differences, and then as many ordinary ones as the series needs. Returns the
+// result, and the test that was made before each ordinary pass and after the last.
+pub fn make_steady(
+  series: [F64],
+  max_d: Size,
+  period: Period = 1,
+  seasonal_d: Size = 0,
+) -> (Differenced, List<DriftTest>) fails Problem {
   claim if succeeds { result.0.d() <= max_d and result.1.size == result.0.d() + 1 }
-  claim if succeeds { result.0.values.size == series.size - result.0.d() }
+  claim if succeeds {
+    result.0.period == period and result.0.seasonal_d() == seasonal_d
+  }
+
+  claim if succeeds {
+    result.0.values.size == series.size - period * seasonal_d - result.0.d()
+  }
+
   claim if succeeds { comes_from(result.0, series) }
 
   // It never differences a series that tested as steady, and stops early only for want of values.
@@ -155,7 +181,7 @@ pub fn make_steady(series: [F64], max_d: Size) -> (Differenced, List<DriftTest>)
     result.0.d() == max_d or result.0.values.size == fewest_values
   }
 
-  var differenced = Differenced(series), tests = List<DriftTest>()
+  var differenced = without_season(series, period, seasonal_d), tests = List<DriftTest>()
   loop {
     decreases differenced.values.size
 

@@ -1,7 +1,7 @@
 // Walks from order to neighboring order for as long as AICc improves (Hyndman and Khandakar, 2008).
-// It works on one differenced series, so every model that it compares has the same d.
+// It works on one differenced series, so every model that it compares has the same d and D.
 import ./differencing { Differenced }
-import ./model { Aicc, Model, fit }
+import ./model { Aicc, Model, fit, is_differenced_for }
 import ./order { Order }
 import ./problem { Problem }
 
@@ -13,7 +13,7 @@ const long_lag = 12
 const few_terms = 5
 
 // The largest orders to try.
-pub data Limits { max_p: Size = 5, max_d: Size = 2, max_q: Size = 5 }
+pub data Limits { max_p: Size = 5, max_d: Size = 2, max_q: Size = 5, max_seasonal_d: Size = 1 }
 
 // Only a stable fit is scored, and its score is its AICc.
 pub type Outcome = scored(Aicc) | unstable | not_converged
@@ -32,7 +32,7 @@ pub data Attempt { order: Order, outcome: Outcome }
 
 pub type Search { pub readonly best: Model, pub readonly history: List<Attempt> }
   claim has_no_repeats(@history)
-  claim every attempt in @history { attempt.order.d == @best.order.d }
+  claim every attempt in @history { is_comparable(attempt.order, @best.order) }
   claim is_best_of(@best, @history)
   claim beats_earlier_fits(@best, @history)
 
@@ -62,7 +62,7 @@ pub fn search(series: Differenced, limits: Limits) -> Search fails Problem {
   }
 
   // White noise has no coefficients to diverge or be unstable, so there's always a best model.
-  var state = Search(fit(series, Order { p: 0, d: series.d(), q: 0 }))
+  var state = Search(fit(series, order_for(series, 0, 0)))
   if series.is_constant() { return state }  // Nothing can beat an exact fit.
 
   state.walk(series, limits, [(1, 0), (0, 1), (min(limits.max_p, 2), min(limits.max_q, 2))])
@@ -182,7 +182,7 @@ fn Search.attempt(edit self, series: Differenced, limits: Limits, pairs: [(Int, 
     invariant has_every_fit(@history) and has_tried_all(@history, pairs[..at], series, limits)
 
     if not (0 <= p <= limits.max_p and 0 <= q <= limits.max_q) { continue }
-    order = Order { p, d: series.d(), q }
+    order = order_for(series, p, q)
     if series.original_size() < order.values_needed() { continue }
     if @history.any(earlier => earlier.order == order) { continue }
 
@@ -196,6 +196,10 @@ fn Search.attempt(edit self, series: Differenced, limits: Limits, pairs: [(Int, 
   }
 }
 
+fn order_for(series: Differenced, p: Size, q: Size) -> Order {
+  Order { p, d: series.d(), q, seasonal_d: series.seasonal_d(), period: series.period }
+}
+
 // A problem with one order goes in the history, but a problem with the series ends the search.
 fn rejection(problem: Problem) -> Outcome fails Problem {
   match problem {
@@ -207,7 +211,7 @@ fn rejection(problem: Problem) -> Outcome fails Problem {
 
 // The one place where models are compared. A tie goes to the one that was fitted first.
 fn is_better(candidate: Model, best: Model) -> Bool {
-  proved require candidate.order.d == best.order.d
+  proved require is_comparable(candidate.order, best.order)
 
   candidate.aicc < best.aicc
 }
@@ -229,6 +233,11 @@ proof fn orders_run_out(state: Search, series: Differenced, limits: Limits) {
 // The claims are written in these terms.
 
 pub spec fn order_count(limits: Limits) -> Int { (limits.max_p + 1) * (limits.max_q + 1) }
+
+// Two likelihoods can only be compared if they're of the same values.
+pub spec fn is_comparable(a: Order, b: Order) -> Bool {
+  a.d == b.d and a.seasonal_d == b.seasonal_d and a.period == b.period
+}
 
 pub spec fn has_no_repeats(history: [Attempt]) -> Bool {
   every i in 0..history.size {
@@ -258,7 +267,7 @@ pub spec fn beats_earlier_fits(best: Model, history: [Attempt]) -> Bool {
 }
 
 spec fn is_within(state: Search, series: Differenced, limits: Limits) -> Bool {
-  state.best.order.d == series.d() and every attempt in state.history {
+  is_differenced_for(series, state.best.order) and every attempt in state.history {
     attempt.order.p <= limits.max_p and attempt.order.q <= limits.max_q
   }
 }

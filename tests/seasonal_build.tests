@@ -1,0 +1,104 @@
+import arima { Limits, Order }
+import ../samples { airline, all_near, noise, seasonal_order, summed }
+
+test "the drift tests are of the series after its seasonal difference" {
+  report = arima.build(airline(), steps: 0, period: 12)
+  expect report.season_test is some(outcome)
+    and outcome.strength.is_near(0.927, 1e-3)
+    and outcome.is_seasonal
+  expect all_near(report.drift_tests.map(each => each.statistic), [0.537, 0.059], 1e-3)
+  expect (report.model.order.d, report.model.order.seasonal_d) == (1, 1)
+}
+
+test "three seasons are tested whatever the limit, and get one seasonal difference at most" {
+  (max_seasonal_d, seasonal_d) = each((0, 0), (1, 1), (2, 1))
+  report = arima.build(airline()[..36], 0, Limits { max_seasonal_d }, period: 12)
+  expect report.season_test is some(outcome)
+    and outcome.strength.is_near(0.918, 1e-3)
+    and outcome.is_seasonal
+  expect (report.model.order.d, report.model.order.seasonal_d) == (1, seasonal_d)
+}
+
+test "fewer than three seasons aren't tested" {
+  report = arima.build(airline()[..35], steps: 0, period: 12)
+  expect report.season_test is none and report.model.order.seasonal_d == 0
+}
+
+const sales: List<F64> = [12, 15, 14, 18, 21, 20, 21, 27, 29, 31, 30, 32, 37, 40, 41, 43]
+
+test "a weak season isn't differenced" {
+  report = arima.build(sales, steps: 3, period: 4)
+  expect report.season_test is some(outcome)
+    and outcome.strength.is_near(0.491, 1e-3)
+    and not outcome.is_seasonal
+  expect "{report.model.order}" == "ARIMA(0,1,0)(0,0,0)[4]"
+    and report.model.aicc.is_near(68.59, 0.01)
+  expect report.forecasts == arima.build(sales, steps: 3).forecasts
+}
+
+test "a period that's longer than the series changes only how its orders are shown" {
+  period = each(1_000_000_000_000, Int.max_value())
+  (report, plain) = (arima.build(sales, steps: 3, period: period), arima.build(sales, steps: 3))
+  expect report.season_test is none and report.forecasts == plain.forecasts
+  expect report.history
+    == plain.history.map(each => arima.Attempt { ..each, order: Order { ..each.order, period } })
+}
+
+test "period 1 is no season" {
+  report = arima.build(sales, steps: 3, period: 1)
+  expect report == arima.build(sales, steps: 3)
+  expect report.season_test is none and "{report.model.order}" == "ARIMA(0,1,0)"
+}
+
+test "a pattern on a line is an exact fit" {
+  series: List<F64> = [10, 22, 19, 11, 18, 30, 27, 19, 26, 38, 35, 27, 34, 46]
+  report = arima.build(series, steps: 5, period: 4)
+  expect report.season_test == arima.SeasonTest { strength: 1.0, is_seasonal: true }
+  expect report.history.map(attempt => attempt.order) == [seasonal_order((0, 0, 0), (0, 1, 0), 4)]
+  expect report.model.mean == 8.0 and report.model.aicc == -F64.infinity()
+  expect report.forecasts.map(each => each.value) == [43.0, 35.0, 42.0, 54.0, 51.0]
+  expect report.forecasts.all(each => each.low == each.high)
+}
+
+// Builds from three periods and more, up to each place in the season, and forecasts two periods.
+fn expect_to_go_on(pattern: [F64], level: F64, slope: F64, tolerance: F64) {
+  period = pattern.size
+  series = List.filled_by(6 * period, at => level + slope * F64(at) + pattern[at % period])
+  for size in 3 * period..=4 * period {
+    forecasts = arima.build(series[..size], steps: 2 * period, period: period).forecasts
+    expected = series[size..size + 2 * period]
+    expect all_near(forecasts.map(each => each.low), expected, tolerance)
+    expect all_near(forecasts.map(each => each.high), expected, tolerance)
+  }
+}
+
+type Pattern = List<i8> where 2 <= it.size <= 13
+
+test "any pattern of whole numbers goes on exactly" (pattern: Pattern, level: i32, slope: i8) {
+  for (base, unit) in [(0.0, 1.0), (4e15, 1.0), (0.0, 1e11)] {
+    expect_to_go_on(pattern.map(value => F64(value)), base + F64(level), unit * F64(slope), 0.0)
+  }
+}
+
+test "a pattern of any floats goes on, apart from rounding" {
+  (period, height) = (each(2, 3, 7, 12, 52), each(0.0, 1e-9, 1.0))
+  (level, slope) = (each(0.0, -7.7, 1000.3), each(0.0, 0.1, -1.3))
+  unit = each(1.0, 1e-290, 1e290)
+  pattern = noise(seed: period, size: period).map(value => unit * height * value)
+  expect_to_go_on(pattern, unit * level, unit * slope, unit * 1e-11)
+}
+
+test "a line or a parabola has no season, whatever its rounding" {
+  (period, degree) = (each(2, 5, 12), each(0, 1, 2))
+  series = List.filled_by(60, at => 1000.3 + 0.1 * F64(at).powi(degree))
+  report = arima.build(series, steps: 0, period: period)
+  expect report.season_test == arima.SeasonTest { strength: 0.0, is_seasonal: false }
+  expect report.model.order == Order { p: 0, d: degree, q: 0, period }
+}
+
+test "a series that can't be used is refused, with a period too" {
+  var series = summed(noise(seed: 1, size: 20))
+  series[13] = each(F64.nan(), F64.infinity())
+  expect arima.build(series, steps: 0, period: each(4, 12)) fails :not_finite(13)
+  expect arima.build(series[..3], steps: 0, period: 2) fails :too_short(4)
+}
