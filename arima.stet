@@ -63,7 +63,9 @@ pub fn build(
         and attempt.order.p <= limits.max_p
         and attempt.order.d <= limits.max_d
         and attempt.order.q <= limits.max_q
+        and attempt.order.seasonal_p <= limits.max_seasonal_p
         and attempt.order.seasonal_d <= limits.max_seasonal_d
+        and attempt.order.seasonal_q <= limits.max_seasonal_q
     }
   }
 

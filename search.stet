@@ -3,6 +3,7 @@
 import ./differencing { Differenced }
 import ./model { Aicc, Model, fit, is_differenced_for }
 import ./order { Order }
+import ./period { Period }
 import ./problem { Problem }
 
 // The search jumps no further than this, since a large limit may only mean that the caller has
@@ -13,7 +14,17 @@ const long_lag = 12
 const few_terms = 5
 
 // The largest orders to try.
-pub data Limits { max_p: Size = 5, max_d: Size = 2, max_q: Size = 5, max_seasonal_d: Size = 1 }
+pub data Limits {
+  max_p: Size = 5,
+  max_d: Size = 2,
+  max_q: Size = 5,
+  max_seasonal_p: Size = 2,
+  max_seasonal_d: Size = 1,
+  max_seasonal_q: Size = 2,
+}
+
+// The parts of an order that the search varies. They may be out of bounds, or even negative.
+data Terms { p: Int, q: Int, seasonal_p: Int = 0, seasonal_q: Int = 0 }
 
 // Only a stable fit is scored, and its score is its AICc.
 pub type Outcome = scored(Aicc) | unstable | not_converged
@@ -62,16 +73,26 @@ pub fn search(series: Differenced, limits: Limits) -> Search fails Problem {
   }
 
   // White noise has no coefficients to diverge or be unstable, so there's always a best model.
-  var state = Search(fit(series, order_for(series, 0, 0)))
+  var state = Search(fit(series, order_for(series, Terms { p: 0, q: 0 })))
   if series.is_constant() { return state }  // Nothing can beat an exact fit.
 
-  state.walk(series, limits, [(1, 0), (0, 1), (min(limits.max_p, 2), min(limits.max_q, 2))])
+  state.walk(series, limits, [
+    Terms { p: 1, q: 0 },
+    Terms { p: 0, q: 1 },
+    Terms { p: min(limits.max_p, 2), q: min(limits.max_q, 2) },
+    Terms { p: 1, q: 0, seasonal_p: 1 },
+    Terms { p: 0, q: 1, seasonal_q: 1 },
+  ])
 
   // The walk stops short if a long lag matters and the lags before it don't. These two would see
   // that. As starting points they'd draw it away from good mixed models, so they come second.
-  state.walk(series, limits, [(min(limits.max_p, long_lag), 0), (0, min(limits.max_q, long_lag))])
+  long_lags = [(min(limits.max_p, long_lag), 0), (0, min(limits.max_q, long_lag))]
+  state.walk(series, limits, with_season_of(state.best.order, long_lags))
 
-  if state.is_hemmed_in() { state.walk(series, limits, small_orders()) }
+  if state.is_hemmed_in() {
+    state.walk(series, limits, with_season_of(state.best.order, small_orders()))
+  }
+
   state
 }
 
@@ -82,13 +103,13 @@ fn Search.new(take first: Model) -> Search {
 
 // Tries the starting points, and then the best model's neighbors, until none of those is better.
 // It ends because each move is to an order that has only just been fitted.
-fn Search.walk(edit self, series: Differenced, limits: Limits, starts: [(Int, Int)]) fails Problem {
+fn Search.walk(edit self, series: Differenced, limits: Limits, starts: [Terms]) fails Problem {
   proved require is_within(self, series, limits)
 
   claim is_within(self, series, limits) and keeps_attempts(old @history, @history)
   claim before fit(fitted, _) { identical(fitted, series) }
   claim before fit(_, tried) {
-    not has_tried(old @history, tried.p, tried.q) and fit(order: tried) never called
+    not has_tried(old @history, terms_of(tried)) and fit(order: tried) never called
   }
 
   claim if succeeds { @history.size == old @history.size + fit.calls.size }
@@ -107,10 +128,24 @@ fn Search.walk(edit self, series: Differenced, limits: Limits, starts: [(Int, In
 
     center = @best.order
     proof orders_run_out(self, series, limits)
-    @attempt(series, limits, neighborhood(center.p, center.q))
+    @attempt(series, limits, neighbors(center))
     if @best.order == center { return }
     proof orders_run_out(self, series, limits)
   }
+}
+
+// The steps in p and q, and then the same steps in P and Q.
+fn neighbors(center: Order) -> List<Terms> {
+  Order { p, q, .. } = center
+  seasonal = neighborhood(center.seasonal_p, center.seasonal_q)
+  with_season_of(center, neighborhood(p, q))
+    + seasonal.map(((seasonal_p, seasonal_q)) => Terms { p, q, seasonal_p, seasonal_q })
+}
+
+// Gives each pair of p and q this order's P and Q.
+fn with_season_of(order: Order, pairs: [(Int, Int)]) -> List<Terms> {
+  Order { seasonal_p, seasonal_q, .. } = order
+  pairs.map(((p, q)) => Terms { p, q, seasonal_p, seasonal_q })
 }
 
 fn neighborhood(p: Size, q: Size) -> List<(Int, Int)> {
@@ -138,10 +173,8 @@ fn Search.is_hemmed_in(self) -> Bool {
     == (is_walled_off(@history, @best.order) and not @best.check_residuals().looks_like_noise)
 
   Order { p, q, .. } = @best.order
-  larger = @history.filter(attempt => {
-    [(p + 1, q), (p, q + 1), (p + 1, q + 1)].has((attempt.order.p, attempt.order.q))
-  })
-
+  above = with_season_of(@best.order, [(p + 1, q), (p, q + 1), (p + 1, q + 1)])
+  larger = @history.filter(attempt => above.has(terms_of(attempt.order)))
   not larger.is_empty()
     and larger.all(attempt => attempt.outcome is :unstable | :not_converged)
     and not @best.check_residuals().looks_like_noise
@@ -160,29 +193,29 @@ fn small_orders() -> List<(Int, Int)> {
   pairs
 }
 
-// Fits each pair of p and q, unless it's out of bounds or has been fitted already.
-fn Search.attempt(edit self, series: Differenced, limits: Limits, pairs: [(Int, Int)])
+// Fits each candidate, unless it's out of bounds or has been fitted already.
+fn Search.attempt(edit self, series: Differenced, limits: Limits, candidates: [Terms])
     fails Problem {
   proved require is_within(self, series, limits)
 
   claim is_within(self, series, limits) and keeps_attempts(old @history, @history)
   claim before fit(fitted, _) { identical(fitted, series) }
   claim before fit(_, tried) {
-    not has_tried(old @history, tried.p, tried.q) and fit(order: tried) never called
+    not has_tried(old @history, terms_of(tried)) and fit(order: tried) never called
   }
 
   claim if succeeds { @history.size == old @history.size + fit.calls.size }
   claim identical(@best, old @best) or was_fitted(@best)
   claim if succeeds {
-    has_every_fit(@history) and has_tried_all(@history, pairs, series, limits)
+    has_every_fit(@history) and has_tried_all(@history, candidates, series, limits)
   }
 
-  for at, (p, q) in pairs {
+  for at, terms in candidates {
     invariant is_within(self, series, limits) and keeps_attempts(old @history, @history)
-    invariant has_every_fit(@history) and has_tried_all(@history, pairs[..at], series, limits)
+    invariant has_every_fit(@history) and has_tried_all(@history, candidates[..at], series, limits)
 
-    if not (0 <= p <= limits.max_p and 0 <= q <= limits.max_q) { continue }
-    order = order_for(series, p, q)
+    if not limits.allows(terms, series.period) { continue }
+    order = order_for(series, terms)
     if series.original_size() < order.values_needed() { continue }
     if @history.any(earlier => earlier.order == order) { continue }
 
@@ -196,8 +229,30 @@ fn Search.attempt(edit self, series: Differenced, limits: Limits, pairs: [(Int, 
   }
 }
 
-fn order_for(series: Differenced, p: Size, q: Size) -> Order {
-  Order { p, d: series.d(), q, seasonal_d: series.seasonal_d(), period: series.period }
+fn Limits.allows(self, terms: Terms, period: Period) -> Bool {
+  0 <= terms.p <= @max_p
+    and 0 <= terms.q <= @max_q
+    and 0 <= terms.seasonal_p <= @max_seasonal_p
+    and 0 <= terms.seasonal_q <= @max_seasonal_q
+    and (period > 1 or terms.seasonal_p + terms.seasonal_q == 0)
+}
+
+fn order_for(series: Differenced, terms: Terms) -> Order {
+  Terms { p, q, seasonal_p, seasonal_q } = terms
+  Order {
+    p,
+    d: series.d(),
+    q,
+    seasonal_p,
+    seasonal_d: series.seasonal_d(),
+    seasonal_q,
+    period: series.period,
+  }
+}
+
+fn terms_of(order: Order) -> Terms {
+  Order { p, q, seasonal_p, seasonal_q, .. } = order
+  Terms { p, q, seasonal_p, seasonal_q }
 }
 
 // A problem with one order goes in the history, but a problem with the series ends the search.
@@ -224,15 +279,24 @@ proof fn orders_run_out(state: Search, series: Differenced, limits: Limits) {
 
   pigeonhole_in_range(
     state.history,
-    attempt => attempt.order.p * (limits.max_q + 1) + attempt.order.q,
+    attempt => cell_of(attempt.order, limits),
     0,
     order_count(limits),
   )
 }
 
+spec fn cell_of(order: Order, limits: Limits) -> Int {
+  ordinary = order.p * (limits.max_q + 1) + order.q
+  (ordinary * (limits.max_seasonal_p + 1) + order.seasonal_p) * (limits.max_seasonal_q + 1)
+    + order.seasonal_q
+}
+
 // The claims are written in these terms.
 
-pub spec fn order_count(limits: Limits) -> Int { (limits.max_p + 1) * (limits.max_q + 1) }
+pub spec fn order_count(limits: Limits) -> Int {
+  (limits.max_p + 1) * (limits.max_q + 1) * (limits.max_seasonal_p + 1)
+    * (limits.max_seasonal_q + 1)
+}
 
 // Two likelihoods can only be compared if they're of the same values.
 pub spec fn is_comparable(a: Order, b: Order) -> Bool {
@@ -268,7 +332,10 @@ pub spec fn beats_earlier_fits(best: Model, history: [Attempt]) -> Bool {
 
 spec fn is_within(state: Search, series: Differenced, limits: Limits) -> Bool {
   is_differenced_for(series, state.best.order) and every attempt in state.history {
-    attempt.order.p <= limits.max_p and attempt.order.q <= limits.max_q
+    attempt.order.p <= limits.max_p
+      and attempt.order.q <= limits.max_q
+      and attempt.order.seasonal_p <= limits.max_seasonal_p
+      and attempt.order.seasonal_q <= limits.max_seasonal_q
   }
 }
 
@@ -278,19 +345,46 @@ pub spec fn has_tried_neighbors(
   series: Differenced,
   limits: Limits,
 ) -> Bool {
-  every p in center.p - 1..=center.p + 1 {
-    every q in center.q - 1..=center.q + 1 { is_covered(history, p, q, series, limits) }
-  }
+  (every p in center.p - 1..=center.p + 1 {
+    every q in center.q - 1..=center.q + 1 {
+      is_covered(history, Terms { ..terms_of(center), p, q }, series, limits)
+    }
+  })
+    and every seasonal_p in center.seasonal_p - 1..=center.seasonal_p + 1 {
+      every seasonal_q in center.seasonal_q - 1..=center.seasonal_q + 1 {
+        is_covered(history, Terms { ..terms_of(center), seasonal_p, seasonal_q }, series, limits)
+      }
+    }
 }
 
-// The four starting points and the two long lags were tried, if the series has room for them.
+// The six starting points were tried, and so were the two long lags, with the P and Q of an order
+// in the history. That's if the series has room for them.
 pub spec fn has_tried_starts(history: [Attempt], series: Differenced, limits: Limits) -> Bool {
-  has_tried(history, 0, 0)
-    and is_covered(history, 1, 0, series, limits)
-    and is_covered(history, 0, 1, series, limits)
-    and is_covered(history, min(limits.max_p, 2), min(limits.max_q, 2), series, limits)
-    and is_covered(history, min(limits.max_p, 12), 0, series, limits)
-    and is_covered(history, 0, min(limits.max_q, 12), series, limits)
+  has_tried(history, Terms { p: 0, q: 0 })
+    and is_covered(history, Terms { p: 1, q: 0 }, series, limits)
+    and is_covered(history, Terms { p: 0, q: 1 }, series, limits)
+    and is_covered(
+      history,
+      Terms { p: min(limits.max_p, 2), q: min(limits.max_q, 2) },
+      series,
+      limits,
+    )
+    and is_covered(history, Terms { p: 1, q: 0, seasonal_p: 1 }, series, limits)
+    and is_covered(history, Terms { p: 0, q: 1, seasonal_q: 1 }, series, limits)
+    and any base in history {
+      is_covered(
+        history,
+        Terms { ..terms_of(base.order), p: min(limits.max_p, 12), q: 0 },
+        series,
+        limits,
+      )
+        and is_covered(
+          history,
+          Terms { ..terms_of(base.order), p: 0, q: min(limits.max_q, 12) },
+          series,
+          limits,
+        )
+    }
 }
 
 // Some of the order's three larger neighbors were tried, and every one of those was refused.
@@ -304,42 +398,54 @@ spec fn is_just_above(order: Order, center: Order) -> Bool {
   0 <= order.p - center.p <= 1
     and 0 <= order.q - center.q <= 1
     and order.p + order.q > center.p + center.q
+    and order.seasonal_p == center.seasonal_p
+    and order.seasonal_q == center.seasonal_q
 }
 
+// They were all tried with the P and Q of one order in the history.
 pub spec fn has_tried_small_orders(
   history: [Attempt],
   series: Differenced,
   limits: Limits,
 ) -> Bool {
-  every p in 0..=5 {
-    every q in 0..=5 - p { is_covered(history, p, q, series, limits) }
+  any base in history {
+    every p in 0..=5 {
+      every q in 0..=5 - p {
+        is_covered(history, Terms { ..terms_of(base.order), p, q }, series, limits)
+      }
+    }
   }
 }
 
 spec fn has_tried_all(
   history: [Attempt],
-  pairs: [(Int, Int)],
+  candidates: [Terms],
   series: Differenced,
   limits: Limits,
 ) -> Bool {
-  every pair in pairs { is_covered(history, pair.0, pair.1, series, limits) }
+  every terms in candidates { is_covered(history, terms, series, limits) }
 }
 
-// The order was tried, unless the limits or the series' length rule it out.
-spec fn is_covered(
-  history: [Attempt],
-  p: Int,
-  q: Int,
-  series: Differenced,
-  limits: Limits,
-) -> Bool {
-  if 0 <= p <= limits.max_p and 0 <= q <= limits.max_q and p + q + 4 <= series.values.size {
-    has_tried(history, p, q)
+// The order was tried, unless the limits, the period or the series' length rule it out.
+spec fn is_covered(history: [Attempt], terms: Terms, series: Differenced, limits: Limits) -> Bool {
+  Terms { p, q, seasonal_p, seasonal_q } = terms
+  if 0 <= p <= limits.max_p
+      and 0 <= q <= limits.max_q
+      and 0 <= seasonal_p <= limits.max_seasonal_p
+      and 0 <= seasonal_q <= limits.max_seasonal_q
+      and (series.period > 1 or seasonal_p + seasonal_q == 0)
+      and p + q + series.period * (seasonal_p + seasonal_q) + 4 <= series.values.size {
+    has_tried(history, terms)
   }
 }
 
-spec fn has_tried(history: [Attempt], p: Int, q: Int) -> Bool {
-  any attempt in history { attempt.order.p == p and attempt.order.q == q }
+spec fn has_tried(history: [Attempt], terms: Terms) -> Bool {
+  any attempt in history {
+    attempt.order.p == terms.p
+      and attempt.order.q == terms.q
+      and attempt.order.seasonal_p == terms.seasonal_p
+      and attempt.order.seasonal_q == terms.seasonal_q
+  }
 }
 
 spec fn keeps_attempts(earlier: [Attempt], later: [Attempt]) -> Bool {

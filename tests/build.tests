@@ -123,7 +123,9 @@ fn expect_rules(report: Report, limits: Limits, steps: Size) {
   orders = report.history.map(attempt => attempt.order)
   expect Set.of(orders).size == orders.size and orders.has(chosen.order)
   for order in orders {
-    expect order.d == chosen.order.d
+    expect order.d == chosen.order.d and order.seasonal_d == chosen.order.seasonal_d
+    expect order.seasonal_p <= limits.max_seasonal_p and order.seasonal_q <= limits.max_seasonal_q
+    expect order.seasonal_d <= min(limits.max_seasonal_d, 1)
     expect order.p <= limits.max_p and order.d <= limits.max_d and order.q <= limits.max_q
   }
 
@@ -156,6 +158,20 @@ test "any series of whole numbers gets a model" (
   }
 }
 
+test "any series of whole numbers gets a model with a period too" (
+  values: [i8; 14],
+  seasonal: (Small, Small, Small),
+  extra: Small,
+) {
+  (max_seasonal_p, max_seasonal_d, max_seasonal_q) = seasonal
+  limits = Limits { max_p: 1, max_q: 1, max_seasonal_p, max_seasonal_d, max_seasonal_q }
+  expect_rules(
+    arima.build(values.map(value => F64(value)), 3, limits, period: 2 + extra),
+    limits,
+    3,
+  )
+}
+
 type Shape = coin | rare | cycle | power | seesaw | normal
 
 fn awkward_value(shape: Shape, at: Int, shock: F64) -> F64 {
@@ -175,11 +191,24 @@ test "an awkward series gets a model, however small or large its units" {
   shocks = noise(seed: size, size)
   series = List.filled_by(size, at => unit * (level + awkward_value(shape, at, shocks[at])))
   limits = Limits { max_p: 2, max_d: 4, max_q: 2 }
-  expect_rules(arima.build(series, 3, limits), limits, 3)
+  expect_rules(arima.build(series, 3, limits, period: each(1, 2, 3)), limits, 3)
 }
 
 test "any floats get a model, or a refusal that they deserve" (series: [F64; 7]) {
   report = arima.build(series, steps: 2) catch problem {
+    expect match problem {
+      :not_finite(at) => not series[at].is_finite()
+      else => problem == :overflow and series.any(value => value.abs() > 1e300)
+    }
+
+    return
+  }
+
+  expect_rules(report, Limits {}, 2)
+}
+
+test "any floats get a model with a period too, or a refusal that they deserve" (series: [F64; 9]) {
+  report = arima.build(series, steps: 2, period: 2) catch problem {
     expect match problem {
       :not_finite(at) => not series[at].is_finite()
       else => problem == :overflow and series.any(value => value.abs() > 1e300)

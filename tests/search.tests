@@ -2,20 +2,30 @@
 import arima { Attempt, Limits, Order, Outcome }
 import math
 import random
-import ../samples { all_near, arma, hormone, summed, users }
+import ../samples { airline, all_near, arma, days, hormone, summed, users }
 
-type PlainSearch { series: List<F64>, d: Size, limits: Limits, history: List<Attempt> = [] }
+// `base` has the search's differences and period.
+type PlainSearch { series: List<F64>, base: Order, limits: Limits, history: List<Attempt> = [] }
 
-fn PlainSearch.allows(self, p: Int, q: Int) -> Bool {
-  0 <= p <= @limits.max_p and 0 <= q <= @limits.max_q and p + @d + q + 4 <= @series.size
+fn PlainSearch.allows(self, p: Int, q: Int, seasonal: (Int, Int)) -> Bool {
+  (seasonal_p, seasonal_q) = seasonal
+  seasons = seasonal_p + @base.seasonal_d + seasonal_q
+  0 <= p <= @limits.max_p
+    and 0 <= q <= @limits.max_q
+    and 0 <= seasonal_p <= @limits.max_seasonal_p
+    and 0 <= seasonal_q <= @limits.max_seasonal_q
+    and (@base.period > 1 or seasons == 0)
+    and p + @base.d + q + @base.period * seasons + 4 <= @series.size
 }
 
-fn PlainSearch.visit(edit self, p: Int, q: Int) {
-  if not @allows(p, q) { return }
-  order = Order { p, d: @d, q }
+fn PlainSearch.visit(edit self, p: Int, q: Int, seasonal: (Int, Int) = (0, 0)) {
+  if not @allows(p, q, seasonal) { return }
+  order = Order { ..@base, p, q, seasonal_p: seasonal.0, seasonal_q: seasonal.1 }
   if @history.any(each => each.order == order) { return }
   @history.push(Attempt { order, outcome: outcome_of(@series, order) })
 }
+
+fn season_of(order: Order) -> (Int, Int) { (order.seasonal_p, order.seasonal_q) }
 
 fn outcome_of(series: [F64], order: Order) -> Outcome {
   model = arima.fit(series, order) catch problem {
@@ -41,7 +51,11 @@ fn PlainSearch.climb(edit self) {
   loop {
     center = @best()
     for p in center.p - 1..=center.p + 1 {
-      for q in center.q - 1..=center.q + 1 { @visit(p, q) }
+      for q in center.q - 1..=center.q + 1 { @visit(p, q, season_of(center)) }
+    }
+
+    for p in center.seasonal_p - 1..=center.seasonal_p + 1 {
+      for q in center.seasonal_q - 1..=center.seasonal_q + 1 { @visit(center.p, center.q, (p, q)) }
     }
 
     if @best() == center { return }
@@ -49,9 +63,11 @@ fn PlainSearch.climb(edit self) {
 }
 
 fn PlainSearch.is_hemmed_in(self) -> Bool {
-  Order { p, d, q, .. } = @best()
-  larger = [(p + 1, q), (p, q + 1), (p + 1, q + 1)].filter(pair => @allows(pair.0, pair.1))
-  outcomes = larger.map(pair => outcome_of(@series, Order { p: pair.0, d, q: pair.1 }))
+  Order { p, q, .. } = @best()
+  larger = [(p + 1, q), (p, q + 1), (p + 1, q + 1)].filter(
+    pair => @allows(pair.0, pair.1, season_of(@best()))
+  )
+  outcomes = larger.map(pair => outcome_of(@series, Order { ..@best(), p: pair.0, q: pair.1 }))
   outcomes.size > 0
     and outcomes.all(outcome => outcome is :unstable | :not_converged)
     and not arima.fit(@series, @best()).check_residuals().looks_like_noise
@@ -63,15 +79,19 @@ fn PlainSearch.run(edit self) -> Bool {
   @visit(1, 0)
   @visit(0, 1)
   @visit(min(@limits.max_p, 2), min(@limits.max_q, 2))
+  @visit(1, 0, (1, 0))
+  @visit(0, 1, (0, 1))
   @climb()
-  @visit(min(@limits.max_p, 12), 0)
-  @visit(0, min(@limits.max_q, 12))
+  first_season = season_of(@best())
+  @visit(min(@limits.max_p, 12), 0, first_season)
+  @visit(0, min(@limits.max_q, 12), first_season)
   @climb()
   if not @is_hemmed_in() { return false }
 
+  second_season = season_of(@best())
   for p in 0..=5 {
     for q in 0..=5 {
-      if p + q <= 5 { @visit(p, q) }
+      if p + q <= 5 { @visit(p, q, second_season) }
     }
   }
 
@@ -80,9 +100,9 @@ fn PlainSearch.run(edit self) -> Bool {
 }
 
 // Returns whether the search was hemmed in.
-fn expect_plain_search(series: [F64], limits: Limits) -> Bool {
-  report = arima.build(series, 0, limits)
-  var plain = PlainSearch { series, d: report.model.order.d, limits }
+fn expect_plain_search(series: [F64], limits: Limits, period: Int = 1) -> Bool {
+  report = arima.build(series, 0, limits, period: period)
+  var plain = PlainSearch { series, base: report.model.order, limits }
   was_hemmed_in = plain.run()
   expect report.history == plain.history
   expect report.model == arima.fit(series, plain.best())
@@ -183,4 +203,32 @@ test "a search that isn't hemmed in looks no further" {
   report = arima.build(sales, 3, Limits { max_p: 2, max_q: 2 })
   expect report.model.order == Order { p: 0, d: 1, q: 0 } and report.model.aicc.is_near(68.59, 0.01)
   expect report.history.size == 7
+}
+
+test "a seasonal search fits just the orders that a plain one does, in the same order" {
+  (series, period) = each(
+    (airline()[..35], 12),
+    (days, 7),
+    (hormone[..11], 2),
+    (arma(seed: 1, size: 80, ar: [0.0, 0.0, -0.5, 0.0, 0.0, -0.5], ma: [0.4]), 3),
+    (arma(seed: 2, size: 80, ar: [0.0, 0.0, 0.0, 0.0, 0.7], ma: [0.0, 0.7]), 2),
+  )
+
+  (max_p, max_q) = each((0, 0), (0, 5), (5, 5))
+  (max_seasonal_p, max_seasonal_q) = each((0, 0), (0, 3), (1, 0), (2, 2))
+  _ = expect_plain_search(series, Limits { max_p, max_q, max_seasonal_p, max_seasonal_q }, period)
+}
+
+test "a seasonal search of a wave looks further just when a plain one does" {
+  period = each(3, 4)
+  var hemmed_in_with_season = 0
+  for seed in 0..30 {
+    limits = Limits { max_p: 3, max_q: 2 }
+    if expect_plain_search(draw_wave(seed), limits, period) {
+      order = arima.build(draw_wave(seed), 0, limits, period: period).model.order
+      hemmed_in_with_season += Int(season_of(order) != (0, 0))
+    }
+  }
+
+  expect hemmed_in_with_season > 0
 }

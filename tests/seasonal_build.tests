@@ -1,5 +1,5 @@
 import arima { Limits, Order }
-import ../samples { airline, all_near, noise, seasonal_order, summed }
+import ../samples { airline, all_near, days, noise, seasonal_order, summed }
 
 test "the drift tests are of the series after its seasonal difference" {
   report = arima.build(airline(), steps: 0, period: 12)
@@ -8,6 +8,35 @@ test "the drift tests are of the series after its seasonal difference" {
     and outcome.is_seasonal
   expect all_near(report.drift_tests.map(each => each.statistic), [0.537, 0.059], 1e-3)
   expect (report.model.order.d, report.model.order.seasonal_d) == (1, 1)
+}
+
+test "the airline series gets its well-known model" {
+  report = arima.build(airline(), steps: 13, period: 12)
+  expect "{report.model.order}" == "ARIMA(0,1,1)(0,1,1)[12]"
+
+  // tests/seasonal_fit.tests has this model's figures.
+  model = arima.fit(airline(), report.model.order)
+  expect report.model == model and report.forecasts == model.forecast(13)
+  expect report.checks == model.check_residuals()
+
+  expect report.history.size == 17
+  expect report.history.last_items(2).map(attempt => attempt.order)
+    == [seasonal_order((5, 1, 0), (0, 1, 1), 12), seasonal_order((0, 1, 5), (0, 1, 1), 12)]
+}
+
+test "a weekly series carries on its rise" {
+  report = arima.build(days, steps: 8, period: 7)
+  model = report.model
+  expect report.season_test is some(outcome) and outcome.strength.is_near(0.989, 1e-3)
+  expect model.order == seasonal_order((1, 0, 0), (1, 1, 0), 7) and model.aicc.is_near(161.12, 0.01)
+  expect all_near(model.ar + model.seasonal_ar + [model.mean else 0.0], [0.45, -0.50, 3.48], 0.01)
+
+  expected = [90.4, 100.3, 65.2, 50.7, 89.7, 94.7, 93.7, 93.4]
+  expect all_near(report.forecasts.map(each => each.value), expected, 0.1)
+}
+
+test "by default P and Q go up to 2, and D goes up to 1" {
+  expect Limits {} == Limits { max_seasonal_p: 2, max_seasonal_d: 1, max_seasonal_q: 2 }
 }
 
 test "three seasons are tested whatever the limit, and get one seasonal difference at most" {
@@ -19,9 +48,12 @@ test "three seasons are tested whatever the limit, and get one seasonal differen
   expect (report.model.order.d, report.model.order.seasonal_d) == (1, seasonal_d)
 }
 
-test "fewer than three seasons aren't tested" {
+test "fewer than three seasons aren't tested, but can still get seasonal terms" {
   report = arima.build(airline()[..35], steps: 0, period: 12)
-  expect report.season_test is none and report.model.order.seasonal_d == 0
+  expect report.season_test is none
+    and report.model.order == seasonal_order((0, 1, 0), (1, 0, 0), 12)
+  expect all_near(report.model.seasonal_ar, [0.842], 1e-3)
+    and report.model.aicc.is_near(-82.64, 0.01)
 }
 
 const sales: List<F64> = [12, 15, 14, 18, 21, 20, 21, 27, 29, 31, 30, 32, 37, 40, 41, 43]
