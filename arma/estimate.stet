@@ -4,7 +4,7 @@ import ../stats/minimize { minimize }
 import ../stats/standard { Standard }
 import ./burg { partial_autocorrelations }
 import ./filter { Likelihood }
-import ./process { Partials }
+import ./process { Partials, next_value }
 
 // Where a mean lowers the AICc by this much, a climb without one would only creep toward a unit
 // root. In 48,000 trials, no such climb won from more than 47 behind.
@@ -84,8 +84,21 @@ fn climb(values: Standard, start: [F64], order: Order, has_mean: Bool) -> Estima
 // likelihood has too few digits left to lead it back.
 fn starting_position(values: Standard, order: Order) -> List<F64> {
   ordinary = partial_autocorrelations(values.deviations, order.p)
-  seasonal = partial_autocorrelations(values.deviations, order.seasonal_p, order.period)
+  seasonal = seasonal_start(values.deviations, ordinary, order)
   (ordinary + seasonal).map(x => x.atanh()) + List.filled(order.q + order.seasonal_q, 0.0)
+}
+
+// This goes by the errors that the ordinary lags leave. In the values themselves, smoothness would
+// pass for a season.
+fn seasonal_start(values: [F64], ordinary: [F64], order: Order) -> List<F64> {
+  if order.seasonal_p == 0 { return [] }
+
+  ar = Partials { ar: ordinary, ma: [] }.process().ar
+  errors = List.filled_by(values.size - order.p, at => {
+    values[at + order.p] - next_value(ar, values[..at + order.p])
+  })
+
+  partial_autocorrelations(errors, order.seasonal_p, order.period)
 }
 
 // Maps any position to partial autocorrelations. An autoregression has no likelihood on the unit

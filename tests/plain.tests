@@ -292,3 +292,12 @@ test "a smooth seasonal process is fitted, and at least as well as by its own co
   series = arma(seed, size: 200, ar, ma: [])
   expect arima.fit(series, order).log_likelihood >= plain(series, ar, [], 0.0).log_likelihood
 }
+
+// Its four seasonal roots are all at 1 / 0.9, and its two ordinary ones at 1 / 0.7. The likelihood
+// has so few digits that a climb only gets to the top from a good start.
+test "a process that's smooth both within and across seasons is fitted" {
+  order = seasonal_order((2, 0, 0), (4, 0, 0), each(2, 4))
+  ar = multiplied_out(order, [1.4, -0.49, 3.6, -4.86, 2.916, -0.6561]).ar
+  series = arma(seed: each(0..6), size: 300, ar, ma: [])
+  expect arima.fit(series, order).log_likelihood >= plain(series, ar, [], 0.0).log_likelihood
+}
