@@ -47,9 +47,6 @@ pub fn Differenced.d(self) -> Size { @ends.size }
 
 pub fn Differenced.seasonal_d(self) -> Size { @last_seasons.size }
 
-// How many values there were before any differencing.
-pub fn Differenced.original_size(self) -> Int { @values.size + @d() + @period * @seasonal_d() }
-
 fn Differenced.once_more(take self) -> Differenced fails Problem {
   require @values.size > fewest_values
 

@@ -70,7 +70,7 @@ fn Model.process(self) -> Process {
 // Climbs to a peak of the exact likelihood, which isn't always the highest one.
 pub fn fit(series: Differenced, order: Order) -> Model fails Problem {
   proved require is_differenced_for(series, order)
-  require series.original_size() >= order.values_needed()
+  require series.values.size >= order.changes_needed()
 
   claim if succeeds { result.order == order }
   claim if succeeds { result.residuals.size == series.values.size }

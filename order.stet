@@ -29,6 +29,14 @@ pub fn Order.values_needed(self) -> Int {
   claim result
     == min(@p + @d + @q + @period * (@seasonal_p + @seasonal_d + @seasonal_q) + 4, Int.max_value())
 
-  seasons = @period.saturating_mul(@seasonal_p + @seasonal_d + @seasonal_q)
-  seasons.saturating_add(@p + @d + @q + fewest_values)
+  lost = @period.saturating_mul(@seasonal_d).saturating_add(@d)
+  lost.saturating_add(@changes_needed())
+}
+
+// The same, for a series that has been differenced already.
+pub fn Order.changes_needed(self) -> Int {
+  claim result == min(@p + @q + @period * (@seasonal_p + @seasonal_q) + 4, Int.max_value())
+  claim result >= @p + @q + @seasonal_p + @seasonal_q + 4
+
+  @period.saturating_mul(@seasonal_p + @seasonal_q).saturating_add(@p + @q + fewest_values)
 }

@@ -87,10 +87,18 @@ pub fn search(series: Differenced, limits: Limits) -> Search fails Problem {
   // The walk stops short if a long lag matters and the lags before it don't. These two would see
   // that. As starting points they'd draw it away from good mixed models, so they come second.
   long_lags = [(min(limits.max_p, long_lag), 0), (0, min(limits.max_q, long_lag))]
-  state.walk(series, limits, with_season_of(state.best.order, long_lags))
+  base = state.best.order
+  state.walk(series, limits, with_season_of(base, long_lags))
+  prove has_tried_long_lags(state.history, base, series, limits)
+  prove any attempt in state.history { attempt.order == base }
 
   if state.is_hemmed_in() {
-    state.walk(series, limits, with_season_of(state.best.order, small_orders()))
+    stuck = state.best.order
+    state.walk(series, limits, with_season_of(stuck, small_orders()))
+    prove has_tried_long_lags(state.history, base, series, limits)
+    prove any attempt in state.history { attempt.order == base }
+    prove has_tried_few_terms(state.history, stuck, series, limits)
+    prove any attempt in state.history { attempt.order == stuck }
   }
 
   state
@@ -136,6 +144,10 @@ fn Search.walk(edit self, series: Differenced, limits: Limits, starts: [Terms]) 
 
 // The steps in p and q, and then the same steps in P and Q.
 fn neighbors(center: Order) -> List<Terms> {
+  claim every terms: Terms {
+    if is_neighbor(terms, center) { result.has(terms) }
+  }
+
   Order { p, q, .. } = center
   seasonal = neighborhood(center.seasonal_p, center.seasonal_q)
   with_season_of(center, neighborhood(p, q))
@@ -144,6 +156,10 @@ fn neighbors(center: Order) -> List<Terms> {
 
 // Gives each pair of p and q this order's P and Q.
 fn with_season_of(order: Order, pairs: [(Int, Int)]) -> List<Terms> {
+  claim every terms: Terms {
+    result.has(terms) == (has_season_of(terms, order) and pairs.has((terms.p, terms.q)))
+  }
+
   Order { seasonal_p, seasonal_q, .. } = order
   pairs.map(((p, q)) => Terms { p, q, seasonal_p, seasonal_q })
 }
@@ -216,7 +232,7 @@ fn Search.attempt(edit self, series: Differenced, limits: Limits, candidates: [T
 
     if not limits.allows(terms, series.period) { continue }
     order = order_for(series, terms)
-    if series.original_size() < order.values_needed() { continue }
+    if series.values.size < order.changes_needed() { continue }
     if @history.any(earlier => earlier.order == order) { continue }
 
     candidate = fit(series, order) catch problem {
@@ -345,16 +361,21 @@ pub spec fn has_tried_neighbors(
   series: Differenced,
   limits: Limits,
 ) -> Bool {
-  (every p in center.p - 1..=center.p + 1 {
-    every q in center.q - 1..=center.q + 1 {
-      is_covered(history, Terms { ..terms_of(center), p, q }, series, limits)
-    }
-  })
-    and every seasonal_p in center.seasonal_p - 1..=center.seasonal_p + 1 {
-      every seasonal_q in center.seasonal_q - 1..=center.seasonal_q + 1 {
-        is_covered(history, Terms { ..terms_of(center), seasonal_p, seasonal_q }, series, limits)
-      }
-    }
+  every terms: Terms {
+    if is_neighbor(terms, center) { is_covered(history, terms, series, limits) }
+  }
+}
+
+spec fn is_neighbor(terms: Terms, center: Order) -> Bool {
+  (has_season_of(terms, center) and -1 <= terms.p - center.p <= 1 and -1 <= terms.q - center.q <= 1)
+    or (terms.p == center.p
+      and terms.q == center.q
+      and -1 <= terms.seasonal_p - center.seasonal_p <= 1
+      and -1 <= terms.seasonal_q - center.seasonal_q <= 1)
+}
+
+spec fn has_season_of(terms: Terms, order: Order) -> Bool {
+  terms.seasonal_p == order.seasonal_p and terms.seasonal_q == order.seasonal_q
 }
 
 // The six starting points were tried, and so were the two long lags, with the P and Q of an order
@@ -371,20 +392,19 @@ pub spec fn has_tried_starts(history: [Attempt], series: Differenced, limits: Li
     )
     and is_covered(history, Terms { p: 1, q: 0, seasonal_p: 1 }, series, limits)
     and is_covered(history, Terms { p: 0, q: 1, seasonal_q: 1 }, series, limits)
-    and any base in history {
-      is_covered(
-        history,
-        Terms { ..terms_of(base.order), p: min(limits.max_p, 12), q: 0 },
-        series,
-        limits,
-      )
-        and is_covered(
-          history,
-          Terms { ..terms_of(base.order), p: 0, q: min(limits.max_q, 12) },
-          series,
-          limits,
-        )
-    }
+    and any base in history { has_tried_long_lags(history, base.order, series, limits) }
+}
+
+spec fn has_tried_long_lags(
+  history: [Attempt],
+  base: Order,
+  series: Differenced,
+  limits: Limits,
+) -> Bool {
+  Order { seasonal_p, seasonal_q, .. } = base
+  (p, q) = (min(limits.max_p, 12), min(limits.max_q, 12))
+  is_covered(history, Terms { p, q: 0, seasonal_p, seasonal_q }, series, limits)
+    and is_covered(history, Terms { p: 0, q, seasonal_p, seasonal_q }, series, limits)
 }
 
 // Some of the order's three larger neighbors were tried, and every one of those was refused.
@@ -408,11 +428,18 @@ pub spec fn has_tried_small_orders(
   series: Differenced,
   limits: Limits,
 ) -> Bool {
-  any base in history {
-    every p in 0..=5 {
-      every q in 0..=5 - p {
-        is_covered(history, Terms { ..terms_of(base.order), p, q }, series, limits)
-      }
+  any base in history { has_tried_few_terms(history, base.order, series, limits) }
+}
+
+spec fn has_tried_few_terms(
+  history: [Attempt],
+  base: Order,
+  series: Differenced,
+  limits: Limits,
+) -> Bool {
+  every terms: Terms {
+    if has_season_of(terms, base) and terms.p + terms.q <= 5 {
+      is_covered(history, terms, series, limits)
     }
   }
 }
