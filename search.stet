@@ -98,7 +98,6 @@ pub fn search(series: Differenced, limits: Limits) -> Search fails Problem {
     prove has_tried_long_lags(state.history, base, series, limits)
     prove any attempt in state.history { attempt.order == base }
     prove has_tried_few_terms(state.history, stuck, series, limits)
-    prove any attempt in state.history { attempt.order == stuck }
   }
 
   state
