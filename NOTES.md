@@ -5,6 +5,9 @@
   fields for seasons, and Stet refuses a pattern that lists only the old ones, such as
   `Order { p, d, q } = order`. It needs `Order { p, d, q, .. }`. Only a second copy of the interface
   would avoid that, so rule 10 is taken not to cover it.
+- After its long lags or its small orders, may a search change P and Q again? Those orders keep the
+  P and Q that were best, and I took the moves that follow to be by any neighbor, so that the chosen
+  order's neighbors have always been tried.
 
 ## Rules that must always hold
 1. Models that differ in either kind of differencing are never compared by likelihood.
@@ -19,6 +22,7 @@
 8. `fit` with the chosen order gives me the very model that `build` chose.
 9. With default limits and a period over 1, three or more periods of an exactly repeating pattern,
    on a level or a straight line, are forecast to go on just so, wherever in the season they stop.
+   Unless its values are whole numbers, that's to within their rounding.
 10. Without a period, my programs work as they did before there were seasons, with the same answers
     and speed.
 

@@ -1,7 +1,7 @@
 # arima
-A Stet package that chooses and fits an ARIMA model for a series of evenly spaced values. It
-differences the series until a KPSS test finds no drift, fits neighboring orders by climbing to a
-peak of the exact likelihood, and keeps the stable one with the lowest AICc.
+A Stet package that chooses and fits an ARIMA model, seasonal or not, for a series of evenly spaced
+values. It differences the series until a KPSS test finds no drift, fits neighboring orders by
+climbing to a peak of the exact likelihood, and keeps the stable one with the lowest AICc.
 
 Add it to a program with `stet add PATH/TO/THIS/FOLDER local/arima`.
 
@@ -32,33 +32,35 @@ demo/main.stet is a longer example, which prints the whole report.
 
 | Call | What it does |
 |-|-|
-| `build(series, steps, limits, confidence)` | Returns the `model`, its `drift_tests`, the `checks` of its errors, the search's `history` and the `forecasts`. By default p and q go up to 5, d goes up to 2, and intervals are 95%. |
+| `build(series, steps, limits, confidence, period)` | Returns the `model`, its `season_test` and `drift_tests`, the `checks` of its errors, the search's `history` and the `forecasts`. By default p and q go up to 5, d goes up to 2, intervals are 95%, and the period is 1, for no season. |
 | `fit(series, order)` | Fits one order that you name. |
 | `model.forecast(steps, confidence)` | Forecasts again, on the original scale. |
 | `model.check_residuals()` | Returns the errors' autocorrelations, and a Ljung-Box test of them. |
 | `whole.difference(series, times)`, `whole.restore(differenced)` | Differences a list of `Int`, and undoes that exactly. They need `import local/arima/whole`. |
+| `whole.difference_seasonally(series, period, times)`, `whole.restore_seasonally(differenced)` | The same, with one difference at the lag of the period before `times` ordinary ones, which is 0 by default. It needs `period + times` values, and the result is in `rest.changes`. |
 
 **Look at `is_steady()` and `checks.looks_like_noise`,** because you get the best model that was found
-even if the series still drifts at your limit on d, or the model's errors aren't noise. There are no
-seasonal terms or gaps, and the search is local, so it can miss a better order elsewhere.
+even if the series still drifts at your limit on d, or the model's errors aren't noise. A series
+can't have gaps, and the search is local, so it can miss a better order elsewhere.
 
 **A search that's hemmed in looks further, and takes longer.** It's hemmed in if it ends at an order
 (p, q) whose errors don't look like noise, and each of (p + 1, q), (p, q + 1) and (p + 1, q + 1) was
 unstable or didn't converge. Only those that your limits and the series' length allow count, and
 there has to be one. It then tries every allowed order with p + q of 5 or less, and moves on from
-the best until no neighbor is better. That happens once at most, and can still miss a better order.
-It's common for smooth waves, where it added about ten fits in trials. Those searches typically took
-two or three times as long, and at worst 17 times. For 100,000 days of a yearly wave, it took 27 s
-in place of 3, and found nothing better.
+the best until no neighbor is better. Both the three larger orders and the small ones keep the P and
+Q that it had ended at. It looks further once at most, and can still miss a better order. It's
+common for smooth waves, where it added about ten fits in trials. Those searches typically took two
+or three times as long, and at worst 17 times. For 100,000 days of a yearly wave, it took 27 s in
+place of 3, and found nothing better.
 
 **A fit with a root within 1.01 of the origin is refused as unstable.** A very slow cycle, or a
 series that's nearly a random walk, can lose its autoregressive terms to that margin. `fit` with one
 more difference is then worth trying. Compare the two by their errors, since AICc means nothing
-across amounts of differencing. A perfect cycle or exponential growth can't be modeled well, since
-its best fit is unstable.
+across amounts of differencing. Exponential growth can't be modeled well, since its best fit is
+unstable, and nor can a perfect cycle, unless you give its period.
 
-**A model with d of 2 or more may have a mean,** and its forecasts then follow a curve for good. For
-d = 2, that's a parabola. Look at `model.mean` before you trust them far ahead.
+**A model with d of 2 or more and D = 0 may have a mean,** and its forecasts then follow a curve for
+good. For d = 2, that's a parabola. Look at `model.mean` before you trust them far ahead.
 
 **A fit can stop at a local maximum of the likelihood,** since it climbs from one start, and nothing
 in the report says so. In trials, about one fit in sixty was less likely than the same order with
@@ -68,16 +70,79 @@ search may pass it over.
 **Intervals are too narrow far ahead of a short series,** since they take the model to be right. From
 50 values of a random walk, a 95% interval 20 steps ahead held 84% of true values, and from 200, 93%.
 
-With the default limits, 1,000 values usually take 10 to 100 ms, and a million took half a minute. A
-series with a strong cycle can take ten times as long.
+With the default limits and no period, 1,000 values usually take 10 to 100 ms, and a million took
+half a minute. A series with a strong cycle can take ten times as long.
+
+## Seasons
+Give a `period` m, such as 12 for months or 7 for days, to get ARIMA(p,d,q)(P,D,Q)[m]. That adds D
+differences at lag m, and P autoregressive and Q moving-average terms at multiples of m.
+
+```stet
+import local/arima
+
+fn main() {
+  visits: List<F64> = [
+    68, 76, 73, 74, 83, 50, 38, 74, 77, 76, 75, 82, 50, 35, 77, 78, 72, 76, 87, 57, 42,
+    81, 85, 82, 84, 90, 58, 42, 80, 87, 87, 86, 100, 62, 49, 89, 92, 90,
+  ]
+  report = arima.build(visits, steps: 4, period: 7)
+  if not report.is_steady() or not report.checks.looks_like_noise {
+    Log.line("the model doesn't explain this series well")
+  }
+
+  Console.print("{report.model.order}")
+  for forecast in report.forecasts {
+    Console.print("{forecast.value.round()} ({forecast.low.round()} to {forecast.high.round()})")
+  }
+}
+```
+```text
+ARIMA(1,0,0)(1,1,0)[7]
+90 (85 to 96)
+100 (94 to 106)
+65 (59 to 71)
+51 (45 to 57)
+```
+
+| Type | Its fields for seasons |
+|-|-|
+| `Limits` | `max_seasonal_p` and `max_seasonal_q` are 2 by default, and `max_seasonal_d` is 1. `build` takes one seasonal difference at most, whatever the limit. |
+| `Order` | `seasonal_p`, `seasonal_d` and `seasonal_q` are 0 by default, and `period` is 1. So the airline model is `Order { p: 0, d: 1, q: 1, seasonal_d: 1, seasonal_q: 1, period: 12 }`. |
+| `Model` | `seasonal_ar` and `seasonal_ma` have the signs of `ar` and `ma`, and their own 1.01 margin, in whole seasons. The residuals start at index d + mD. |
+| `Report` | `season_test` has the season's `strength`, and `is_seasonal` if that's over 0.5. Then D is 1, if your limit allows. It's none with period 1, or fewer than 3m values. |
+
+A pattern that lists every field of an `Order`, `Limits` or `Report` has to name these too, or end
+with `..`.
+
+**An order needs p + d + q + m(P + D + Q) + 4 values,** and `build` needs 3m to take a seasonal
+difference. A shorter series gets D = 0, and only the seasonal terms that it has room for.
+
+**Period 0 is refused by its type, and so is an `Order` with period 1 and a P, D or Q.** A literal
+doesn't compile, and anything else panics. Check a period from outside with `arima.Period.of(n)`.
+
+**A long period takes time,** since a fit's work grows with the number of values times the period.
+These are builds of simulated series, with the default limits, on one core.
+
+| Period | Values | Series tried | Median | Slowest |
+|-|-|-|-|-|
+| 12 | 144, or 12 years of months | 100 | 0.03 s | 0.2 s |
+| 12 | 50,000 | 3 | 5 s | 63 s |
+| 52 | 520, or 10 years of weeks | 21 | 0.4 s | 1.5 s |
+| 168 | 1,344, or 8 weeks of hours | 11 | 2 s | 8 s |
+| 168 | 8,736, or a year of hours | 3 | 8 s | 76 s |
+| 365 | 3,650, or 10 years of days | 3 | 15 s | 113 s |
+
+The slowest are searches that go on to large orders, so lower limits on p and q help. A build of
+200,000 values with period 12 hadn't ended after 400 s. The Ljung-Box test looks at up to 2m lags even
+if no seasonal term fits. For a million values and a period of 333,333 or more, that took 85 s.
 
 ## What's proved
 The search:
-- Every model in a search has the same amount of differencing, and the function that compares two
-  scores is only ever given such a pair.
+- Every model in a search has the same d, D and period, and the function that compares two scores is
+  only ever given such a pair.
 - One call of `build` never fits an order twice. Its history has one entry for each fit, with that
-  fit's own score, or its own reason for having none. With d > 0, one fit tries the order both with
-  a mean and without.
+  fit's own score, or its own reason for having none. Where a mean is optional, one fit tries the
+  order both with it and without.
 - Every order in the history is within your limits. The chosen model is one of those fits, none had
   a lower AICc, and a tie went to the earlier one.
 - A search tries its starting points, its two long lags and each neighbor of its best order, as far
@@ -85,16 +150,21 @@ The search:
   between those is only tested.
 - If a search of a series with noise ends hemmed in, it has tried every allowed order with p + q of 5
   or less. That no other search looks further is only tested.
+- Those small orders share the P and Q of some order in the history, and so do the long lags. That
+  it's the order that was best at the time is only tested.
 - `build` never loops forever.
 
 The report:
-- The fitting is always handed your own series, differenced d times.
+- The fitting is always handed your own series, differenced D times by season and then d times.
+- `build` reports a season's strength just when the period is over 1 and there are 3m values. D is 1
+  if that strength is over 0.5 and your limit allows, and otherwise 0. Working it out is only tested.
 - A series that tests as steady isn't differenced again by `build`. One that doesn't is, until your
   limit is reached or only four values are left. `is_steady()` is the last test's verdict.
 - The forecasts and the checks are the chosen model's own, for the steps and the confidence that you
   asked for. Their values are only tested.
-- A model has p and q coefficients and a residual for each differenced value. With d = 0 it has a
-  mean.
+- A model has p, q, P and Q coefficients and a residual for each differenced value. With no difference
+  of either kind it has a mean. With a seasonal difference and any second one it has none, unless the
+  series has no noise.
 - The KPSS test passes a statistic up to 0.463. Ljung-Box passes a p-value of 0.05 or more, and takes
   the lags and degrees of freedom that it should. Working out the statistics is only tested.
 
@@ -102,33 +172,41 @@ Whole numbers:
 - `whole.difference` gives the exact differences, and `whole.restore` always turns them back into the
   original. It refuses only more passes than there are values, or a difference that overflows.
   Neither call can panic.
+- The same goes for `whole.difference_seasonally` and `whole.restore_seasonally`, where the seasonal
+  difference counts as one pass for each value in the period.
 
 **Where the proofs stop.** They take the scores, the statistics and the test of whether a series has
 any noise as given. Outside `whole`, they're about calls that return, and it's only tested that a good
-series gets a model, and that an order which suits it isn't refused. About 20 run-time guards remain
-there, which would panic on a bug. One is that an AICc isn't NaN, and the rest are on the sizes of
-internal lists.
+series gets a model, and that an order which suits it isn't refused. About 45 run-time guards remain
+there, which would panic on a bug. One is that an AICc isn't NaN, a few are that the search only makes
+valid orders, and the rest are on the sizes of internal lists.
 
 ## What's checked on every call
 It's proved that these checks can't be skipped.
-- A fit only becomes a `Model` if its autoregression and its moving average both pass the test of
-  their roots. That the test is right is only tested, on polynomials with known roots, and by
-  counting the roots of fitted models another way.
+- A fit only becomes a `Model` if each of its four polynomials passes the test of its roots. That
+  the test is right is only tested, on polynomials with known roots, and by counting the roots of
+  fitted models with no season another way.
 - A model whose mean, noise or residuals are NaN or infinite is refused, and so is such a forecast.
 
 ## What's only tested
 The rest of the floating-point work is, including that forecasts are on your series' own scale.
 - A model's likelihood, AICc, residuals, forecasts and intervals are compared with a plain version
-  that shares no code with it, and factors the whole covariance matrix.
+  that shares no code with it, and factors the whole covariance matrix. That includes seasonal
+  models, with up to two seasonal differences.
 - By that version, a small change to any one coefficient makes a fit less likely. That's no promise
   of the highest peak.
 - Smooth and slowly swinging series are fitted at least as well as by the process that made them.
-- With d > 0, if an order is stable both with a mean and without, it has one just when that lowers its
-  AICc. That's tested for up to two terms, and with large drifts for one autoregressive term.
+- Where a mean is optional and an order is stable both with it and without, it has one just when that
+  lowers its AICc. That's tested for up to two terms, with large drifts for one autoregressive term,
+  and after a seasonal difference for no terms.
+- Three or more periods of a repeating pattern, on a level or a line, are forecast to go on just so,
+  wherever in the season they stop. That's exact for whole numbers up to 2^53, and otherwise it's to
+  within rounding.
 - The search's history is compared with that of a plain search, which calls `fit`. That includes
-  short, noisy waves, hemmed in or not. `fit` with the chosen order has to give the very same model.
-- The drift test, with its number of lags, and the Ljung-Box test are compared with their textbook
-  formulas, on both sides of their thresholds.
+  short, noisy waves, hemmed in or not, and seasonal searches. `fit` with the chosen order has to
+  give the very same model.
+- The season's strength, the drift test, with its number of lags, and the Ljung-Box test are compared
+  with their plain formulas, on both sides of their thresholds.
 - Coefficients, AICc, forecasts and chosen orders are compared with R's well-known results for its
   `lh` and `WWWusage` series. Those were written down from memory, and not from a run of R.
 - Simulations check how often intervals hold the true value, and how often the two tests raise a
