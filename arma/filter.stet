@@ -25,7 +25,8 @@ type Gain {
 
 fn Gain.new(partials: Partials) -> Gain {
   process = partials.process().expanded()
-  covariances = partials.autocovariances(max(max(process.ar.size, process.ma.size), 1))
+  longest_lag = max(max(process.ar.size, process.ma.size), 1)
+  covariances = partials.autocovariances(process, longest_lag)
   Gain {
     ar: process.ar,
     variance: covariances[0],

@@ -2,7 +2,7 @@ import ../samples
 
 // The plain version: the Cholesky factor of the whole covariance matrix.
 fn cholesky(partials: Partials, size: Size) -> List<List<F64>> {
-  covariances = partials.autocovariances(size)
+  covariances = partials.autocovariances(partials.process().expanded(), size)
   var rows = List<List<F64>>()
   for i in 0..size {
     var row = List<F64>()

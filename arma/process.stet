@@ -111,13 +111,13 @@ pub fn Partials.process(self) -> Process {
   }
 }
 
-// Returns the covariance of x[t] with x[t], x[t-1], … x[t-last_lag].
-pub fn Partials.autocovariances(self, last_lag: Size) -> List<F64> {
+// Returns the covariance of x[t] with x[t], x[t-1], … x[t-last_lag]. `expanded` is this same
+// process, which is too slow to work out twice for each likelihood.
+pub fn Partials.autocovariances(self, expanded: Expanded, last_lag: Size) -> List<F64> {
   // The process is a moving average of a pure autoregression.
-  Expanded { ar, ma } = @process().expanded()
-  partials = if @seasonal_ar.is_empty() { @ar } else { partials_of(ar) }
-  inner = autoregression_covariances(partials, last_lag + ma.size)
-  weights = [Term { lag: 0, coefficient: 1.0 }] + terms_of(ma)
+  partials = if @seasonal_ar.is_empty() { @ar } else { partials_of(expanded.ar) }
+  inner = autoregression_covariances(partials, last_lag + expanded.ma.size)
+  weights = weights_of(expanded.ma)
   List.filled_by(last_lag + 1, lag => {
     var total = 0.0
     for first in weights {
@@ -133,10 +133,13 @@ pub fn Partials.autocovariances(self, last_lag: Size) -> List<F64> {
 
 data Term { lag: Size, coefficient: F64 }
 
-// Leaves out the coefficients that are 0, as most of a long season's are.
-fn terms_of(coefficients: [F64]) -> List<Term> {
+// The weights of a moving average's shocks, without those that are 0, as most of a long season's
+// are.
+fn weights_of(ma: [F64]) -> List<Term> {
   var terms = List<Term>()
-  for at, coefficient in coefficients {
+  terms.reserve(ma.size + 1)
+  terms.push(Term { lag: 0, coefficient: 1.0 })
+  for at, coefficient in ma {
     if coefficient != 0.0 { terms.push(Term { lag: at + 1, coefficient }) }
   }
 

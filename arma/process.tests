@@ -40,8 +40,9 @@ expect Partials { ar: [0.5, 0.5], ma: [0.5] }.process() == Process { ar: [0.25, 
 
 test "an autocovariance is the sum of the products of shock weights" {
   partials = Partials { ar: [0.7, -0.4, 0.2][..each(0..=3)], ma: [-0.6, 0.3, 0.9][..each(0..=3)] }
-  weights = partials.process().expanded().shock_weights(300)
-  for lag, covariance in partials.autocovariances(each(0, 1, 6)) {
+  process = partials.process().expanded()
+  weights = process.shock_weights(300)
+  for lag, covariance in partials.autocovariances(process, each(0, 1, 6)) {
     expect covariance.is_near(math.dot(weights[lag..], weights[..300 - lag]), 1e-10)
   }
 }
@@ -81,8 +82,9 @@ test "a seasonal process is the product of its polynomials" {
 
 test "a seasonal autocovariance is the sum of the products of shock weights too" {
   partials = each_seasonal_example()
-  weights = partials.process().expanded().shock_weights(600)
-  for lag, covariance in partials.autocovariances(20) {
+  process = partials.process().expanded()
+  weights = process.shock_weights(600)
+  for lag, covariance in partials.autocovariances(process, 20) {
     expect covariance.is_near(math.dot(weights[lag..], weights[..600 - lag]), 1e-10)
   }
 }
