@@ -1,30 +1,33 @@
 # Notes
 
 ## Open questions about the spec
-- Is a `..` too much to ask of a program that has no period? `Order`, `Limits` and `Report` gain
-  fields for seasons, and Stet refuses a pattern that lists only the old ones, such as
-  `Order { p, d, q } = order`. It needs `Order { p, d, q, .. }`. Only a second copy of the interface
-  would avoid that, so rule 10 is taken not to cover it.
-- After its long lags or its small orders, may a search change P and Q again? Those orders keep the
-  P and Q that were best, and I took the moves that follow to be by any neighbor, so that the chosen
-  order's neighbors have always been tried.
+- Is rule 9 about the logarithms, on the log scale? I took it to be, since that scale is asked for
+  in order to get other answers. So a pattern that grows by a steady percentage goes on just so, and
+  one on a straight line doesn't. Logarithms are rounded, so a 10 can come back as
+  10.000000000000002.
 
 ## Rules that must always hold
-1. Models that differ in either kind of differencing are never compared by likelihood.
+1. Models that differ in either kind of differencing, or in scale, are never compared by likelihood.
 2. I'm never given an unstable model, which is one where any of the four polynomials has a root no
    further than 1.01 from the origin. The two seasonal ones are counted in whole seasons.
 3. No combination of orders is fitted twice.
 4. Differencing whole numbers, at a seasonal lag or not, and then undoing it gives me back exactly
    my series.
 5. The model that I get is within my limits, and no stable model that was tried scored better.
-6. Forecasts are on my series' own scale, and are never NaN or infinite.
+6. Forecasts are in my series' own units, on either scale, and are never NaN or infinite.
 7. Looking further never gives me a model with a higher AICc than the search already had.
-8. `fit` with the chosen order gives me the very model that `build` chose.
+8. `fit` with the chosen order, on the same scale, gives me the very model and forecasts that `build`
+   did.
 9. With default limits and a period over 1, three or more periods of an exactly repeating pattern,
    on a level or a straight line, are forecast to go on just so, wherever in the season they stop.
-   Unless its values are whole numbers, that's to within their rounding.
+   Unless its values are whole numbers, that's to within their rounding. On the log scale, all this
+   is said of its logarithms.
 10. Without a period, my programs work as they did before there were seasons, with the same answers
-    and speed.
+    and speed. Code that lists every field of a record, or every kind of refusal, may need an edit
+    when those grow.
+11. Unless I ask for the log scale, I get the same answers and speed as before there was one.
+12. On the log scale, no forecast or end of an interval is negative, and each forecast lies within
+    its interval.
 
 ## Other rules
 - Period 0 is refused, and so is an order with period 1 and a P, D or Q. The types refuse them, as
@@ -33,6 +36,11 @@
   number doesn't fit in 64 bits, the refusal gives the largest that does.
 - A NaN or an infinity in the series is refused, with its index. So is a series so large that a
   difference, a fit or a forecast overflows.
+- On the log scale, a value of 0 or less is refused too, and the first bad value of either kind is
+  the one that's reported. Minus infinity counts as not finite. `build` looks for bad values before
+  it looks at the series' length, and `fit` looks at the length first.
+- On the log scale, the rules below are about the natural logarithms. A forecast or an end of an
+  interval that's too small for a float is 0.
 - The season's strength is 1 − (W / (N − m)) / (T / (N − 1)). It's of the N values that are left by
   subtracting the centered moving average of one period, which for even m spans m + 1 values, with
   half weight on the outer two. W is their sum of squares about the mean for their own place in the
@@ -63,5 +71,6 @@
 - A series that's constant after differencing, apart from rounding, is an exact fit. Its AICc is
   minus infinity, its intervals have no width, and no other order is tried. If it was differenced
   and that constant is 0, it has no mean. Whole numbers up to 2^53 are taken to have no
-  rounding.
+  rounding. A logarithm always has its own rounding and its value's, so growth by a steady
+  percentage is an exact fit even for values near 1.
 - Intervals assume normal noise.
