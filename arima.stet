@@ -136,7 +136,7 @@ pub fn build(
   }
 
   claim before model.fit(_, tried) { model.fit(order: tried) never called }
-  claim before model.fit(differenced, _) { differencing.comes_from(differenced, series) }
+  claim before model.fit(differenced, _) { differencing.comes_from(differenced, series, :original) }
 
   season_test = differencing.measure_season(series, period)
   seasonal_d = min(Int(season_test?.is_seasonal else false), limits.max_seasonal_d)
@@ -160,7 +160,7 @@ pub fn fit(series: [F64], order: Order) -> Model fails Problem {
       and result.residuals.size == series.size - order.d - order.period * order.seasonal_d
   }
 
-  claim before model.fit(differenced, _) { differencing.comes_from(differenced, series) }
+  claim before model.fit(differenced, _) { differencing.comes_from(differenced, series, :original) }
 
   needed = order.values_needed()
   if series.size < needed { fail :too_short(needed) }

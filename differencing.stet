@@ -1,6 +1,7 @@
 // Differences a series until it's steady, and carries its future changes back to its own scale.
 import ./period { Period }
 import ./problem { Problem }
+import ./scale { Scale }
 import ./stats/drift { DriftTest, test_for_drift }
 import ./stats/season { SeasonTest, test_for_season }
 import ./stats/standard { Standard, largest_magnitude, standardize }
@@ -8,11 +9,12 @@ import ./stats/standard { Standard, largest_magnitude, standardize }
 // The smallest model has a constant and a variance, and AICc needs two values more than that.
 pub const fewest_values = 4
 
-// A series after `seasonal_d` passes of differencing at the lag of one period, and then `d`
-// ordinary ones.
+// A series, or its logarithms, after `seasonal_d` passes of differencing at the lag of one period,
+// and then `d` ordinary ones.
 pub type Differenced {
   pub readonly values: List<F64>,
   pub readonly period: Period,
+  pub readonly scale: Scale,
   // The last season of what went into each seasonal pass.
   pub readonly last_seasons: List<List<F64>>,
   // The last value of what went into each ordinary pass.
@@ -21,18 +23,39 @@ pub type Differenced {
   rounding: F64,
 } where values.size >= fewest_values
 
-pub fn Differenced.new(series: [F64], period: Period = 1) -> Differenced fails Problem {
-  claim fails == (series.size < fewest_values or series.any(value => not value.is_finite()))
-  claim if succeeds { result.d() == 0 and identical(result.values, series) }
-  claim if succeeds { result.seasonal_d() == 0 and result.period == period }
-  claim if series.find_where(value => not value.is_finite()) is some(first) {
-    fails :not_finite(at) and at == first
+pub fn Differenced.new(series: [F64], period: Period = 1, scale: Scale = :original) -> Differenced
+    fails Problem {
+  claim fails == (series.size < fewest_values or series.any(value => is_bad(value, scale)))
+  claim if succeeds {
+    result.d() == 0 and identical(result.values, on_scale(series, scale))
   }
 
-  if series.find_where(value => not value.is_finite()) is some(at) { fail :not_finite(at) }
+  claim if succeeds {
+    result.seasonal_d() == 0 and result.period == period and result.scale == scale
+  }
+
+  claim if series.find_where(value => is_bad(value, scale)) is some(first) {
+    if series[first].is_finite() {
+      fails :not_positive(at) and at == first
+    } else {
+      fails :not_finite(at) and at == first
+    }
+  }
+
+  for at, value in series {
+    if not value.is_finite() { fail :not_finite(at) }
+    if scale is :log and value <= 0.0 { fail :not_positive(at) }
+  }
+
   if series.size < fewest_values { fail :too_short(fewest_values) }
 
-  Differenced { values: series, period, last_seasons: [], ends: [], rounding: rounding_in(series) }
+  values: List<F64> = match scale {
+    :original => series
+    :log => series.map(value => value.ln())
+  }
+
+  rounding = rounding_in(values)
+  Differenced { values, period, scale, last_seasons: [], ends: [], rounding }
 }
 
 // This allows for two roundings of each value, as in `start + step * time`. But a float holds whole
@@ -60,7 +83,9 @@ fn Differenced.once_more(take self) -> Differenced fails Problem {
   }
 
   claim if succeeds {
-    result.period == old @period and identical(result.last_seasons, old @last_seasons)
+    result.period == old @period
+      and result.scale == old @scale
+      and identical(result.last_seasons, old @last_seasons)
   }
 
   values = changes(@values, lag: 1)
@@ -73,7 +98,9 @@ fn Differenced.by_season(take self) -> Differenced fails Problem {
 
   claim if succeeds { identical(result.values, steps(old @values, old @period)) }
   claim if succeeds {
-    result.period == old @period and identical(result.ends, old @ends)
+    result.period == old @period
+      and result.scale == old @scale
+      and identical(result.ends, old @ends)
   }
 
   claim if succeeds {
@@ -117,23 +144,33 @@ pub fn Differenced.standardized(self) -> Standard {
 }
 
 // Differences a series by season `seasonal_d` times, and then `d` times, whether or not it drifts.
-pub fn difference(series: [F64], d: Size, period: Period = 1, seasonal_d: Size = 0) -> Differenced
-    fails Problem {
+pub fn difference(
+  series: [F64],
+  d: Size,
+  period: Period = 1,
+  seasonal_d: Size = 0,
+  scale: Scale = :original,
+) -> Differenced fails Problem {
   require series.size >= d + period * seasonal_d + fewest_values
 
   claim if succeeds { result.d() == d and result.seasonal_d() == seasonal_d }
-  claim if succeeds { result.period == period and comes_from(result, series) }
+  claim if succeeds {
+    result.period == period and comes_from(result, series, scale)
+  }
 
-  var differenced = without_season(series, period, seasonal_d)
+  var differenced = without_season(series, period, seasonal_d, scale)
   for _ in 0..d { differenced = differenced.once_more() }
   differenced
 }
 
-fn without_season(series: [F64], period: Period, seasonal_d: Size) -> Differenced fails Problem {
+fn without_season(series: [F64], period: Period, seasonal_d: Size, scale: Scale) -> Differenced
+    fails Problem {
   claim if succeeds { result.d() == 0 and result.seasonal_d() == seasonal_d }
-  claim if succeeds { result.period == period and comes_from(result, series) }
+  claim if succeeds {
+    result.period == period and comes_from(result, series, scale)
+  }
 
-  var differenced = Differenced(series, period)
+  var differenced = Differenced(series, period, scale)
   for _ in 0..seasonal_d { differenced = differenced.by_season() }
   differenced
 }
@@ -157,6 +194,7 @@ pub fn make_steady(
   max_d: Size,
   period: Period = 1,
   seasonal_d: Size = 0,
+  scale: Scale = :original,
 ) -> (Differenced, List<DriftTest>) fails Problem {
   claim if succeeds { result.0.d() <= max_d and result.1.size == result.0.d() + 1 }
   claim if succeeds {
@@ -167,7 +205,7 @@ pub fn make_steady(
     result.0.values.size == series.size - period * seasonal_d - result.0.d()
   }
 
-  claim if succeeds { comes_from(result.0, series) }
+  claim if succeeds { comes_from(result.0, series, scale) }
 
   // It never differences a series that tested as steady, and stops early only for want of values.
   claim if succeeds {
@@ -178,7 +216,7 @@ pub fn make_steady(
     result.0.d() == max_d or result.0.values.size == fewest_values
   }
 
-  var differenced = without_season(series, period, seasonal_d), tests = List<DriftTest>()
+  var differenced = without_season(series, period, seasonal_d, scale), tests = List<DriftTest>()
   loop {
     decreases differenced.values.size
 
@@ -227,9 +265,21 @@ pub fn undo_seasons(last_seasons: [List<F64>], future: [F64]) -> List<F64> {
 
 // The claims are written in these terms.
 
+pub spec fn is_bad(value: F64, scale: Scale) -> Bool {
+  not value.is_finite() or (scale is :log and not (value > 0.0))
+}
+
+spec fn on_scale(series: [F64], scale: Scale) -> [F64] {
+  if scale is :log { series.map(value => value.ln()) } else { series }
+}
+
+pub spec fn comes_from(differenced: Differenced, series: [F64], scale: Scale) -> Bool {
+  differenced.scale == scale and has_differences_of(differenced, on_scale(series, scale))
+}
+
 // The values are the series' own differences, seasonal ones first, and the ends and last seasons
 // are where each level of it stopped.
-pub spec fn comes_from(differenced: Differenced, series: [F64]) -> Bool {
+spec fn has_differences_of(differenced: Differenced, series: [F64]) -> Bool {
   period = differenced.period
   unseasonal = after_passes(series, period, differenced.last_seasons.size)
   unseasonal.size == series.size - period * differenced.last_seasons.size

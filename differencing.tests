@@ -111,3 +111,19 @@ test "rounding in each place of the season doesn't add up to a rise" {
   rising = List.filled_by(60, at => 1.0 + step * F64(at / 12))
   expect difference(rising, 0, period: 12, seasonal_d: 1).standardized().center > 0.0
 }
+
+test "on the log scale, it's the logarithms that are differenced" {
+  series: List<F64> = [3, 10, 4, 1, 5, 13, 9, 2, 8]
+  found = difference(series, 1, period: 4, seasonal_d: 1, scale: :log)
+  by_hand = difference(series.map(value => value.ln()), 1, period: 4, seasonal_d: 1)
+  expect found.scale == :log and found.values == by_hand.values
+  expect found.ends == by_hand.ends and found.last_seasons == by_hand.last_seasons
+}
+
+test "on the log scale, the first value that has no finite logarithm is refused" {
+  (low, odd) = (each(0.0, -0.0, -5e-324, -3.0), each(F64.nan(), F64.infinity(), -F64.infinity()))
+  expect Differenced([1.0, low, odd, 4.0], scale: :log) fails :not_positive(1)
+  expect Differenced([1.0, odd, low, 4.0], scale: :log) fails :not_finite(1)
+  expect Differenced([1.0, low, odd, 4.0]) fails :not_finite(2)
+  expect Differenced([5e-324, F64.max_value(), 1.0, 0.5], scale: :log).values.size == 4
+}

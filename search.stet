@@ -275,7 +275,7 @@ fn rejection(problem: Problem) -> Outcome fails Problem {
   match problem {
     :unstable => :unstable
     :not_converged => :not_converged
-    :not_finite(_) | :too_short(_) | :overflow => fail problem
+    :not_finite(_) | :not_positive(_) | :too_short(_) | :overflow => fail problem
   }
 }
 

@@ -12,3 +12,4 @@ expect "{Outcome.not_converged}" == "didn't converge"
 
 expect "{Problem.not_finite(7)}" == "the value at index 7 isn't a finite number"
 expect "{Problem.too_short(8)}" == "the series needs at least 8 values"
+expect "{Problem.not_positive(2)}" == "the value at index 2 isn't above 0, so it has no logarithm"
