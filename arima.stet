@@ -10,6 +10,7 @@ import ./model
 import ./order
 import ./period
 import ./problem
+import ./scale
 import ./search
 import ./stats/drift
 import ./stats/noise
@@ -27,6 +28,7 @@ pub type Order = order.Order
 pub type Outcome = search.Outcome
 pub type Period = period.Period
 pub type Problem = problem.Problem
+pub type Scale = scale.Scale
 pub type SeasonTest = season.SeasonTest
 
 pub data Report {
@@ -152,17 +154,18 @@ pub fn build(
   }
 }
 
-// Fits the one order that you name. It fails with `:unstable` or `:not_converged` if that order
-// doesn't suit the series.
-pub fn fit(series: [F64], order: Order) -> Model fails Problem {
+// Fits the one order that you name, to the series or its logarithms. It fails with `:unstable` or
+// `:not_converged` if that order doesn't suit them.
+pub fn fit(series: [F64], order: Order, scale: Scale = :original) -> Model fails Problem {
   claim if succeeds {
     result.order == order
+      and result.scale == scale
       and result.residuals.size == series.size - order.d - order.period * order.seasonal_d
   }
 
-  claim before model.fit(differenced, _) { differencing.comes_from(differenced, series, :original) }
+  claim before model.fit(differenced, _) { differencing.comes_from(differenced, series, scale) }
 
   needed = order.values_needed()
   if series.size < needed { fail :too_short(needed) }
-  model.fit(differencing.difference(series, order.d, order.period, order.seasonal_d), order)
+  model.fit(differencing.difference(series, order.d, order.period, order.seasonal_d, scale), order)
 }

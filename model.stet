@@ -5,6 +5,7 @@ import ./arma/process { Process, is_invertible, is_stationary, next_value }
 import ./differencing { Differenced, undo, undo_seasons }
 import ./order { Order }
 import ./problem { Problem }
+import ./scale { Scale }
 import ./stats/distributions { normal_half_width }
 import ./stats/noise { NoiseChecks, check_noise }
 
@@ -19,6 +20,8 @@ pub type Aicc = F64 where not it.is_nan()
 // with period m, `seasonal_ar` alone would give x[t] = seasonal_ar[0] x[t-m] + … + e[t].
 pub type Model {
   pub readonly order: Order,
+  // On the log scale, every number below is of the series' natural logarithms.
+  pub readonly scale: Scale,
   pub readonly ar: List<F64>,
   pub readonly ma: List<F64>,
   pub readonly seasonal_ar: List<F64>,
@@ -28,8 +31,8 @@ pub type Model {
   pub readonly mean: F64?,
   // The standard deviation of the noise, allowing for the terms that were estimated.
   pub readonly noise_deviation: F64,
-  // These two are of the differenced series, so they mean nothing beside those of a different d
-  // or D. Both are infinite for an exact fit.
+  // These two are of the differenced series, so they mean nothing beside those of a different d,
+  // D or scale. Both are infinite for an exact fit.
   pub readonly log_likelihood: F64,
   pub readonly aicc: Aicc,
   // The errors in predicting one step ahead, for each value of the series from index d + m D.
@@ -72,7 +75,7 @@ pub fn fit(series: Differenced, order: Order) -> Model fails Problem {
   proved require is_differenced_for(series, order)
   require series.values.size >= order.changes_needed()
 
-  claim if succeeds { result.order == order }
+  claim if succeeds { result.order == order and result.scale == series.scale }
   claim if succeeds { result.residuals.size == series.values.size }
   claim if succeeds { identical(result.ends, series.ends) }
   claim if succeeds { identical(result.last_seasons, series.last_seasons) }
@@ -106,6 +109,7 @@ pub fn fit(series: Differenced, order: Order) -> Model fails Problem {
   rescaling = F64(size) * values.unit.ln()
   model = Model {
     order,
+    scale: series.scale,
     ar: process.ar,
     ma: process.ma,
     seasonal_ar: process.seasonal_ar,
@@ -154,12 +158,29 @@ pub fn Forecast.is_finite(self) -> Bool {
   @value.is_finite() and @standard_error.is_finite() and @low.is_finite() and @high.is_finite()
 }
 
-// Forecasts the values that follow the series. The intervals take the model to be right, and its
-// noise to be normal.
+// Turns the forecast of a logarithm into that of the value itself, which is then a median.
+fn Forecast.exponentiated(self) -> Forecast {
+  value = @value.exp()
+
+  // `exp` is only right to within its last digit, so it could put two close numbers out of order.
+  Forecast {
+    value,
+    standard_error: value * @standard_error,
+    low: min(@low.exp(), value),
+    high: max(@high.exp(), value),
+  }
+}
+
+// Forecasts the values that follow the series, in its own units on either scale. The intervals take
+// the model to be right, and its noise to be normal.
 pub fn Model.forecast(self, steps: Size, confidence: Confidence = 0.95) -> List<Forecast>
     fails Problem {
   claim if succeeds {
     result.size == steps and result.all(forecast => has_only_numbers(forecast))
+  }
+
+  claim if succeeds and @scale is :log {
+    every forecast in result { 0.0 <= forecast.low <= forecast.value <= forecast.high }
   }
 
   process = @process().expanded()
@@ -179,7 +200,8 @@ pub fn Model.forecast(self, steps: Size, confidence: Confidence = 0.95) -> List<
   for step, value in values {
     standard_error = standard_error.hypot(@noise_deviation * effects[step])
     margin = half_width * standard_error
-    forecast = Forecast { value, standard_error, low: value - margin, high: value + margin }
+    var forecast = Forecast { value, standard_error, low: value - margin, high: value + margin }
+    if @scale is :log { forecast = forecast.exponentiated() }
     if not forecast.is_finite() { fail :overflow }
     forecasts.push(forecast)
   }

@@ -71,7 +71,7 @@ pub const users: List<F64> = [
 ]
 
 // Airline passengers each month, in thousands, from Box and Jenkins (1976).
-const passengers: List<F64> = [
+pub const passengers: List<F64> = [
   112, 118, 132, 129, 121, 135, 148, 148, 136, 119, 104, 118,
   115, 126, 141, 135, 125, 149, 170, 170, 158, 133, 114, 140,
   145, 150, 178, 163, 172, 178, 199, 199, 184, 162, 146, 166,

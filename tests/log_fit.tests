@@ -1,0 +1,73 @@
+import arima { Forecast, Order }
+import ../samples { all_near, days, hormone, passengers, seasonal_order, users }
+
+const mean_only = Order { p: 0, d: 0, q: 0 }
+
+test "the airline counts are forecast again at any confidence" {
+  model = arima.fit(passengers, seasonal_order((0, 1, 1), (0, 1, 1), 12), :log)
+  expect model.aicc.is_near(-483.20, 0.01) and model.noise_deviation.is_near(0.0370, 1e-4)
+
+  next = model.forecast(1, confidence: 0.8)[0]
+  expect all_near([next.value, next.low, next.high], [450.4, 429.6, 472.3], 0.1)
+}
+
+test "a model says which scale it's on" {
+  expect arima.fit(hormone, mean_only).scale == :original
+  scale = each(arima.Scale.all)
+  expect arima.fit(hormone, mean_only, scale).scale == scale
+}
+
+test "a fit is that of the logarithms, with each forecast converted back" {
+  (series, order) = each(
+    (hormone, Order { p: 1, d: 0, q: 1 }),
+    (users, Order { p: 1, d: 1, q: 1 }),
+    (users, Order { p: 2, d: 2, q: 0 }),
+    (days, seasonal_order((1, 0, 0), (1, 1, 0), 7)),
+    (passengers, seasonal_order((0, 1, 1), (0, 1, 1), 12)),
+  )
+
+  model = arima.fit(series, order, :log)
+  by_hand = arima.fit(series.map(value => value.ln()), order)
+  expect (model.ar, model.ma, model.mean) == (by_hand.ar, by_hand.ma, by_hand.mean)
+  expect (model.seasonal_ar, model.seasonal_ma) == (by_hand.seasonal_ar, by_hand.seasonal_ma)
+  expect (model.log_likelihood, model.aicc) == (by_hand.log_likelihood, by_hand.aicc)
+  expect (model.noise_deviation, model.residuals) == (by_hand.noise_deviation, by_hand.residuals)
+  expect model.check_residuals() == by_hand.check_residuals()
+
+  confidence = each(0.5, 0.99)
+  expect model.forecast(30, confidence) == by_hand.forecast(30, confidence).map(logs => Forecast {
+    value: logs.value.exp(),
+    standard_error: logs.value.exp() * logs.standard_error,
+    low: logs.low.exp(),
+    high: logs.high.exp(),
+  })
+}
+
+test "a fit refuses the first bad value" {
+  expect arima.fit([5.0, 3.0, 0.0, 4.0, -1.0, 6.0], mean_only, :log) fails :not_positive(2)
+  expect arima.fit([5.0, 3.0, -2.0, F64.nan(), 4.0, 6.0], mean_only, :log) fails :not_positive(2)
+  expect arima.fit([5.0, F64.nan(), 0.0, 4.0, 2.0, 6.0], mean_only, :log) fails :not_finite(1)
+  expect arima.fit([5.0, 0.0, 4.0], mean_only, :log) fails :too_short(4)
+}
+
+test "a forecast that would overflow is refused, though its logarithm wouldn't" {
+  model = arima.fit([1e260, 1e270, 1e280, 1e290, 1e300], Order { p: 0, d: 1, q: 0 }, :log)
+  expect model.forecast(1) fails :overflow
+}
+
+test "so is one whose interval or standard error alone would" {
+  wide = arima.fit([1e290, 1e305, 1e290, 1e305], mean_only, :log)
+  expect wide.forecast(1, confidence: 0.5).size == 1
+  expect wide.forecast(1, confidence: 0.95) fails :overflow
+
+  // The forecast is 1e308, and its logarithm's standard error is over 7.
+  high = arima.fit([1e304, 1e302, 1e306, 1e304, 1e308], Order { p: 0, d: 1, q: 0 }, :log)
+  expect high.forecast(1, confidence: 0.001) fails :overflow
+}
+
+test "a forecast that's too small for a float is 0" {
+  model = arima.fit([1e-200, 1e-221, 1e-240, 1e-261, 1e-280], Order { p: 0, d: 1, q: 0 }, :log)
+  forecasts = model.forecast(4)
+  expect 0.0 < forecasts[0].low < forecasts[0].value < forecasts[0].high
+  expect forecasts[3] == Forecast { value: 0.0, standard_error: 0.0, low: 0.0, high: 0.0 }
+}
