@@ -47,13 +47,15 @@ pub data Report {
 pub fn Report.is_steady(self) -> Bool { @drift_tests.any(each => each.is_steady) }
 
 // Chooses a model for a series of evenly spaced values, oldest first, and forecasts the next
-// `steps`. If the series has seasons, give the `period` of one, such as 12 for months.
+// `steps`. If the series has seasons, give the `period` of one, such as 12 for months. If it
+// moves by percentages, ask for the `:log` scale.
 pub fn build(
   series: [F64],
   steps: Size,
   limits: Limits = Limits {},
   confidence: Confidence = 0.95,
   period: Period = 1,
+  scale: Scale = :original,
 ) -> Report fails Problem {
   claim terminates
   claim if succeeds { search.has_no_repeats(result.history) }
@@ -76,6 +78,11 @@ pub fn build(
       and result.forecasts.all(forecast => model.has_only_numbers(forecast))
   }
 
+  claim if succeeds { result.model.scale == scale }
+  claim if succeeds and scale is :log {
+    every forecast in result.forecasts { 0.0 <= forecast.low <= forecast.value <= forecast.high }
+  }
+
   // The history is a true record of the fits. The model is one of those, and none scored better.
   claim if succeeds {
     search.has_every_fit(result.history) and result.history.size == model.fit.calls.size
@@ -88,7 +95,7 @@ pub fn build(
 
   // The search went as far as the caller's limits let it.
   claim if succeeds {
-    any differencing.make_steady(_, _, _, _) returned (steady, _) {
+    any differencing.make_steady(_, _, _, _, _) returned (steady, _) {
       steady.is_constant()
         or (search.has_tried_starts(result.history, steady, limits)
           and search.has_tried_neighbors(result.history, result.model.order, steady, limits))
@@ -97,7 +104,7 @@ pub fn build(
 
   // If the checks fail and refused orders block the way, no order of up to five terms went untried.
   claim if succeeds and not result.checks.looks_like_noise {
-    any differencing.make_steady(_, _, _, _) returned (steady, _) {
+    any differencing.make_steady(_, _, _, _, _) returned (steady, _) {
       steady.is_constant()
         or not search.is_walled_off(result.history, result.model.order)
         or search.has_tried_small_orders(result.history, steady, limits)
@@ -138,11 +145,11 @@ pub fn build(
   }
 
   claim before model.fit(_, tried) { model.fit(order: tried) never called }
-  claim before model.fit(differenced, _) { differencing.comes_from(differenced, series, :original) }
+  claim before model.fit(differenced, _) { differencing.comes_from(differenced, series, scale) }
 
-  season_test = differencing.measure_season(series, period)
+  season_test = differencing.measure_season(series, period, scale)
   seasonal_d = min(Int(season_test?.is_seasonal else false), limits.max_seasonal_d)
-  (steady, drift_tests) = differencing.make_steady(series, limits.max_d, period, seasonal_d)
+  (steady, drift_tests) = differencing.make_steady(series, limits.max_d, period, seasonal_d, scale)
   found = search.search(steady, limits)
   Report {
     model: found.best,

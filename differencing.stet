@@ -176,7 +176,7 @@ fn without_season(series: [F64], period: Period, seasonal_d: Size, scale: Scale)
 }
 
 // Returns none if there's no season, or too few seasons to tell a pattern from chance.
-pub fn measure_season(series: [F64], period: Period) -> SeasonTest? fails Problem {
+pub fn measure_season(series: [F64], period: Period, scale: Scale) -> SeasonTest? fails Problem {
   claim if succeeds {
     (result is none) == (period == 1 or series.size < 3 * period)
   }
@@ -184,7 +184,8 @@ pub fn measure_season(series: [F64], period: Period) -> SeasonTest? fails Proble
   claim if succeeds and result is some(outcome) { outcome.is_seasonal == (outcome.strength > 0.5) }
 
   if period == 1 or period > series.size / 3 { return none }
-  test_for_season(series, period, Differenced(series).rounding)
+  undifferenced = Differenced(series, period, scale)
+  test_for_season(undifferenced.values, period, undifferenced.rounding)
 }
 
 // Takes the seasonal differences, and then as many ordinary ones as the series needs. Returns the

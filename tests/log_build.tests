@@ -1,0 +1,146 @@
+import arima { Forecast, Limits, Order }
+import ../samples { all_near, days, hormone, passengers, seasonal_order, users }
+
+fn figures(forecast: Forecast) -> List<F64> {
+  [forecast.value, forecast.low, forecast.high, forecast.standard_error]
+}
+
+test "the airline counts get their well-known model" {
+  report = arima.build(passengers, steps: 12, period: 12, scale: :log)
+  model = report.model
+  expect report.season_test is some(outcome) and outcome.strength.is_near(0.927, 1e-3)
+  expect "{model.order}" == "ARIMA(0,1,1)(0,1,1)[12]" and model.scale == :log
+  expect model.aicc.is_near(-483.20, 0.01) and model.noise_deviation.is_near(0.0370, 1e-4)
+  expect all_near(figures(report.forecasts[0]), [450.4, 418.9, 484.3, 16.7], 0.1)
+  expect all_near(figures(report.forecasts[11]), [477.2, 406.2, 560.7, 39.2], 0.1)
+
+  expect model == arima.fit(passengers, seasonal_order((0, 1, 1), (0, 1, 1), 12), :log)
+  expect all_near(figures(model.forecast(1, 0.8)[0])[..3], [450.4, 429.6, 472.3], 0.1)
+}
+
+// The mean absolute error, and how many of the true values are inside their intervals.
+fn accuracy(forecasts: [Forecast], actual: [F64]) -> (F64, Int) {
+  var error = 0.0, inside = 0
+  for at, forecast in forecasts {
+    error += (forecast.value - actual[at]).abs()
+    inside += Int(forecast.low <= actual[at] <= forecast.high)
+  }
+
+  (error / F64(forecasts.size), inside)
+}
+
+test "the last two years of the airline counts are forecast better on the log scale" {
+  logged = arima.build(passengers[..120], steps: 24, period: 12, scale: :log)
+  (error, inside) = accuracy(logged.forecasts, passengers[120..])
+  expect error.is_near(39.4, 0.1) and inside == 24
+
+  plain = arima.build(passengers[..120], steps: 24, period: 12)
+  (plain_error, plain_inside) = accuracy(plain.forecasts, passengers[120..])
+  expect "{plain.model.order}" == "ARIMA(1,1,0)(0,1,0)[12]" and plain.model.scale == :original
+  expect plain_error.is_near(68.6, 0.1) and plain_inside == 13
+}
+
+const falling: List<F64> = [310, 260, 275, 205, 190, 200, 150, 120, 135, 96, 88, 95, 64, 58, 61, 42]
+
+test "a falling series stays above 0 on the log scale" {
+  report = arima.build(falling, steps: 6, scale: :log)
+  expect report.model.order == Order { p: 2, d: 1, q: 0 }
+  expect report.model.mean is some(mean) and mean.is_near(-0.128, 1e-3)
+  expect report.model.aicc.is_near(-29.89, 0.01)
+
+  expected = [40.2, 40.7, 28.7, 27.8, 27.3, 19.7]
+  expect all_near(report.forecasts.map(each => each.value), expected, 0.1)
+  expect all_near([report.forecasts[5].low, report.forecasts[5].high], [16.8, 23.0], 0.1)
+
+  expect arima.build(falling, steps: 6).forecasts[5].value.is_near(-67.4, 0.1)
+}
+
+fn expect_exact_doubling(report: arima.Report, expected: [F64]) {
+  expect report.model.aicc == -F64.infinity() and report.history.size == 1
+  expect report.model.mean is some(mean) and mean.is_near(0.693, 1e-3)
+  expect all_near(report.forecasts.map(each => each.value), expected, 1e-9)
+  expect report.forecasts.all(each => each.low == each.high and each.standard_error == 0.0)
+}
+
+test "a series that doubles is an exact fit" {
+  series: List<F64> = [3, 6, 12, 24, 48, 96, 192, 384]
+  report = arima.build(series, steps: 3, scale: :log)
+  expect report.model.order == Order { p: 0, d: 1, q: 0 }
+  expect_exact_doubling(report, [768.0, 1536.0, 3072.0])
+}
+
+test "a pattern that doubles each season is an exact fit" {
+  series: List<F64> = [4, 10, 6, 2, 8, 20, 12, 4, 16, 40, 24, 8, 32, 80]
+  report = arima.build(series, steps: 5, period: 4, scale: :log)
+  expect "{report.model.order}" == "ARIMA(0,0,0)(0,1,0)[4]"
+  expect_exact_doubling(report, [48.0, 16.0, 64.0, 160.0, 96.0])
+}
+
+test "a build refuses the first bad value, whether or not it measures a season" {
+  (period, nan) = (each(1, 2, 12), F64.nan())
+  (series, expected) = each(
+    ([5.0, 3.0, 0.0, 4.0, -1.0, 6.0], arima.Problem.not_positive(2)),
+    ([5.0, 3.0, -2.0, nan, 4.0, 6.0], arima.Problem.not_positive(2)),
+    ([5.0, nan, 0.0, 4.0, 2.0, 6.0], arima.Problem.not_finite(1)),
+  )
+
+  expect arima.build(series, 1, period: period, scale: :log) fails problem and problem == expected
+}
+
+test "a build refuses a bad value before it refuses a short series" {
+  expect arima.build([5.0, 0.0, 4.0], steps: 1, scale: :log) fails :not_positive(1)
+  expect arima.build([5.0, 1.0, 4.0], steps: 1, scale: :log) fails :too_short(4)
+}
+
+test "values of 0 or less are fine unless the log scale is asked for" {
+  report = arima.build([5.0, 3.0, 0.0, 4.0, -1.0, 6.0], steps: 1)
+  expect report.model.mean is some(mean) and mean.is_near(2.83, 0.01)
+}
+
+test "the tests, the search and the checks are those of the logarithms" {
+  (series, period) = each((hormone, 1), (users, 1), (falling, 3), (days, 7), (passengers, 12))
+  limits = each(Limits {}, Limits { max_p: 1, max_d: 0, max_seasonal_d: 0 })
+  report = arima.build(series, 5, limits, 0.8, period, :log)
+  by_hand = arima.build(series.map(value => value.ln()), 5, limits, 0.8, period)
+  expect report.season_test == by_hand.season_test and report.drift_tests == by_hand.drift_tests
+  expect report.history == by_hand.history and report.checks == by_hand.checks
+  expect report.forecasts.map(each => each.high) == by_hand.forecasts.map(each => each.high.exp())
+}
+
+fn expect_rules(report: arima.Report, series: [F64]) {
+  expect report.forecasts.all(each => 0.0 <= each.low <= each.value <= each.high)
+
+  named = arima.fit(series, report.model.order, :log)
+  expect named == report.model and named.forecast(3) == report.forecasts
+}
+
+test "any counts get a model, and naming its order gives the same one" (counts: [u8; 12]) {
+  series = counts.map(count => F64(count) + 1.0)
+  for period in [1, 3] {
+    limits = Limits { max_p: 2, max_q: 2 }
+    expect_rules(arima.build(series, 3, limits, period: period, scale: :log), series)
+  }
+}
+
+test "any floats get a model, or a refusal that they deserve" (floats: [F64; 7], is_signed: Bool) {
+  series = floats.map(value => if is_signed { value } else { value.abs() })
+  first_bad = series.find_where(value => not (0.0 < value < F64.infinity()))
+  report = arima.build(series, steps: 3, period: 2, scale: :log) catch problem {
+    expect match problem {
+      :not_finite(at) => first_bad == at and not series[at].is_finite()
+      :not_positive(at) => first_bad == at and series[at] <= 0.0
+      else => problem == :overflow and first_bad is none and is_too_large_by_hand(series)
+    }
+
+    return
+  }
+
+  expect first_bad is none
+  expect_rules(report, series)
+}
+
+fn is_too_large_by_hand(series: [F64]) -> Bool {
+  arima.build(series.map(value => value.ln()), steps: 3, period: 2).forecasts.any(logs => {
+    not logs.high.exp().is_finite() or not (logs.value.exp() * logs.standard_error).is_finite()
+  })
+}
