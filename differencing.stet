@@ -49,12 +49,8 @@ pub fn Differenced.new(series: [F64], period: Period = 1, scale: Scale = :origin
 
   if series.size < fewest_values { fail :too_short(fewest_values) }
 
-  values: List<F64> = match scale {
-    :original => series
-    :log => series.map(value => value.ln())
-  }
-
-  rounding = rounding_in(values)
+  values: List<F64> = if scale is :log { series.map(value => value.ln()) } else { series }
+  rounding = if scale is :log { rounding_in_logs(values) } else { rounding_in(values) }
   Differenced { values, period, scale, last_seasons: [], ends: [], rounding }
 }
 
@@ -65,6 +61,10 @@ fn rounding_in(series: [F64]) -> F64 {
   if largest <= F64(1 << 53) and series.all(value => value == value.round()) { return 0.0 }
   2.0 * F64.epsilon() * largest
 }
+
+// Each logarithm is within one epsilon of its own size. The two roundings of its value move it by
+// one more epsilon, however near to 0 it is.
+fn rounding_in_logs(logs: [F64]) -> F64 { 2.0 * F64.epsilon() * (largest_magnitude(logs) + 1.0) }
 
 pub fn Differenced.d(self) -> Size { @ends.size }
 

@@ -1,5 +1,5 @@
 import arima { Forecast, Limits, Order }
-import ../samples { all_near, days, hormone, passengers, seasonal_order, users }
+import ../samples { all_near, days, hormone, noise, passengers, seasonal_order, users }
 
 fn figures(forecast: Forecast) -> List<F64> {
   [forecast.value, forecast.low, forecast.high, forecast.standard_error]
@@ -143,4 +143,34 @@ fn is_too_large_by_hand(series: [F64]) -> Bool {
   arima.build(series.map(value => value.ln()), steps: 3, period: 2).forecasts.any(logs => {
     not logs.high.exp().is_finite() or not (logs.value.exp() * logs.standard_error).is_finite()
   })
+}
+
+// Near 1, a value's own rounding is far larger than that of its logarithm.
+test "growth by a steady percentage is an exact fit with no season, at any level" {
+  (level, growth) = (each(1.0, 0.97, 250.0, 1e-200, 1e200), each(1.000001, 1.001, 0.999, 1.05, 3.0))
+  period = each(1, 2, 12)
+  series = List.filled_by(41, at => level * growth.pow(F64(at)))
+  report = arima.build(series[..40], steps: 1, period: period, scale: :log)
+  expect report.model.order == Order { p: 0, d: 1, q: 0, period }
+  expect report.model.aicc == -F64.infinity() and (report.season_test?.strength else 0.0) == 0.0
+  expect (report.forecasts[0].value / series[40]).is_near(1.0, 1e-12)
+}
+
+test "a pattern that grows by a steady percentage goes on, wherever in the season it stops" {
+  (period, height) = (each(2, 3, 7, 12), each(0.0, 1e-6, 0.5))
+  (level, growth) = (each(1.0, 250.0, 1e-200), each(1.0, 1.0001, 0.9))
+  pattern = noise(seed: period, size: period).map(value => level * (height * value).exp())
+  series = List.filled_by(6 * period, at => pattern[at % period] * growth.pow(F64(at)))
+  for size in 3 * period..=4 * period {
+    report = arima.build(series[..size], steps: 2 * period, period: period, scale: :log)
+    for at, forecast in report.forecasts {
+      expect forecast.low == forecast.high
+        and (forecast.value / series[size + at]).is_near(1.0, 1e-11)
+    }
+  }
+}
+
+test "small changes near 1 aren't mistaken for rounding" {
+  series = noise(seed: 1, size: 50).map(shock => 1.0 + 1e-15 * shock)
+  expect arima.build(series, steps: 0, scale: :log).model.noise_deviation.is_near(1e-15, 3e-16)
 }
