@@ -78,6 +78,7 @@ pub fn build(
       and result.forecasts.all(forecast => model.has_only_numbers(forecast))
   }
 
+  // It's on the scale that was asked for, and the log scale never gives a negative number.
   claim if succeeds { result.model.scale == scale }
   claim if succeeds and scale is :log {
     every forecast in result.forecasts { 0.0 <= forecast.low <= forecast.value <= forecast.high }

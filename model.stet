@@ -158,15 +158,21 @@ pub fn Forecast.is_finite(self) -> Bool {
   @value.is_finite() and @standard_error.is_finite() and @low.is_finite() and @high.is_finite()
 }
 
+// The prover can't see into `exp`, so this is checked as the program runs.
+type PowerOfE = F64 where not (it < 0.0)
+
 // Turns the forecast of a logarithm into that of the value itself, which is then a median.
 fn Forecast.exponentiated(self) -> Forecast {
-  value = @value.exp()
+  claim if has_only_numbers(result) { 0.0 <= result.low <= result.value <= result.high }
+
+  value: PowerOfE = @value.exp()
+  low: PowerOfE = @low.exp()
 
   // `exp` is only right to within its last digit, so it could put two close numbers out of order.
   Forecast {
     value,
     standard_error: value * @standard_error,
-    low: min(@low.exp(), value),
+    low: min(low, value),
     high: max(@high.exp(), value),
   }
 }

@@ -281,7 +281,7 @@ fn rejection(problem: Problem) -> Outcome fails Problem {
 
 // The one place where models are compared. A tie goes to the one that was fitted first.
 fn is_better(candidate: Model, best: Model) -> Bool {
-  proved require is_comparable(candidate.order, best.order)
+  proved require is_comparable(candidate.order, best.order) and candidate.scale == best.scale
 
   candidate.aicc < best.aicc
 }
@@ -346,12 +346,14 @@ pub spec fn beats_earlier_fits(best: Model, history: [Attempt]) -> Bool {
 }
 
 spec fn is_within(state: Search, series: Differenced, limits: Limits) -> Bool {
-  is_differenced_for(series, state.best.order) and every attempt in state.history {
-    attempt.order.p <= limits.max_p
-      and attempt.order.q <= limits.max_q
-      and attempt.order.seasonal_p <= limits.max_seasonal_p
-      and attempt.order.seasonal_q <= limits.max_seasonal_q
-  }
+  is_differenced_for(series, state.best.order)
+    and state.best.scale == series.scale
+    and every attempt in state.history {
+      attempt.order.p <= limits.max_p
+        and attempt.order.q <= limits.max_q
+        and attempt.order.seasonal_p <= limits.max_seasonal_p
+        and attempt.order.seasonal_q <= limits.max_seasonal_q
+    }
 }
 
 pub spec fn has_tried_neighbors(
