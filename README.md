@@ -32,9 +32,9 @@ demo/main.stet is a longer example, which prints the whole report.
 
 | Call | What it does |
 |-|-|
-| `build(series, steps, limits, confidence, period)` | Returns the `model`, its `season_test` and `drift_tests`, the `checks` of its errors, the search's `history` and the `forecasts`. By default p and q go up to 5, d goes up to 2, intervals are 95%, and the period is 1, for no season. |
-| `fit(series, order)` | Fits one order that you name. |
-| `model.forecast(steps, confidence)` | Forecasts again, on the original scale. |
+| `build(series, steps, limits, confidence, period, scale)` | Returns the `model`, its `season_test` and `drift_tests`, the `checks` of its errors, the search's `history` and the `forecasts`. By default p and q go up to 5, d goes up to 2, intervals are 95%, the period is 1, for no season, and the scale is `:original`. |
+| `fit(series, order, scale)` | Fits one order that you name. |
+| `model.forecast(steps, confidence)` | Forecasts again, in the series' own units. |
 | `model.check_residuals()` | Returns the errors' autocorrelations, and a Ljung-Box test of them. |
 | `whole.difference(series, times)`, `whole.restore(differenced)` | Differences a list of `Int`, and undoes that exactly. They need `import local/arima/whole`. |
 | `whole.difference_seasonally(series, period, times)`, `whole.restore_seasonally(differenced)` | The same, with one difference at the lag of the period before `times` ordinary ones, which is 0 by default. It needs `period + times` values, and the result is in `rest.changes`. |
@@ -56,8 +56,8 @@ place of 3, and found nothing better.
 **A fit with a root within 1.01 of the origin is refused as unstable.** A very slow cycle, or a
 series that's nearly a random walk, can lose its autoregressive terms to that margin. `fit` with one
 more difference is then worth trying. Compare the two by their errors, since AICc means nothing
-across amounts of differencing. Exponential growth can't be modeled well, since its best fit is
-unstable, and nor can a perfect cycle, unless you give its period.
+across amounts of differencing. Exponential growth needs the log scale, since its best fit is
+otherwise unstable. A perfect cycle can't be modeled well, unless you give its period.
 
 **A model with d of 2 or more and D = 0 may have a mean,** and its forecasts then follow a curve for
 good. For d = 2, that's a parabola. Look at `model.mean` before you trust them far ahead.
@@ -136,10 +136,53 @@ The slowest are searches that go on to large orders, so lower limits on p and q 
 200,000 values with period 12 hadn't ended after 400 s. The Ljung-Box test looks at up to 2m lags even
 if no seasonal term fits. For a million values and a period of 333,333 or more, that took 85 s.
 
+## The log scale
+If a series moves by percentages, as sales and traffic do, give `build` or `fit` the scale `:log`.
+They then model its natural logarithms, and convert the forecasts back, so none is ever negative.
+
+```stet
+import local/arima
+
+fn main() {
+  sales: List<F64> = [310, 260, 275, 205, 190, 200, 150, 120, 135, 96, 88, 95, 64, 58, 61, 42]
+  report = arima.build(sales, steps: 3, scale: :log)
+  if not report.is_steady() or not report.checks.looks_like_noise {
+    Log.line("the model doesn't explain this series well")
+  }
+
+  Console.print("{report.model.order} on the {report.model.scale} scale")
+  for forecast in report.forecasts {
+    Console.print("{forecast.value.round()} ({forecast.low.round()} to {forecast.high.round()})")
+  }
+}
+```
+```text
+ARIMA(2,1,0) on the log scale
+40 (36 to 45)
+41 (36 to 46)
+29 (26 to 32)
+```
+
+The tests, the search and the checks are made on the logarithms, and the model's coefficients, mean,
+noise, residuals and scores are theirs too. `model.scale` is `:log` or `:original`.
+
+**These forecasts are medians.** Each one, and each end of its interval, is e to the power of the one
+for the logarithms, with no correction for bias. So it's below the mean, and a sum of forecasts
+understates the expected total. Its standard error is the forecast times the logarithms' standard
+error, and its interval reaches further up than down.
+
+**Scores on the two scales can't be compared,** since an AICc or a likelihood of the logarithms is of
+different numbers. To choose a scale, hold back the last values, and see which forecasts them better.
+
+**A value of 0 or less is refused** as `:not_positive`, with its index. Of several bad values,
+including NaN and infinity, the first is reported. A `match` that lists every `Problem` needs that
+case too. Far ahead, the top of an interval can grow too large for a float, and the call is then
+refused as `:overflow`, so ask for fewer steps.
+
 ## What's proved
 The search:
 - Every model in a search has the same d, D and period, and the function that compares two scores is
-  only ever given such a pair.
+  only ever given such a pair, on the same scale.
 - One call of `build` never fits an order twice. Its history has one entry for each fit, with that
   fit's own score, or its own reason for having none. Where a mean is optional, one fit tries the
   order both with it and without.
@@ -155,7 +198,9 @@ The search:
 - `build` never loops forever.
 
 The report:
-- The fitting is always handed your own series, differenced D times by season and then d times.
+- The fitting is always handed your own series, or on the log scale its logarithms, differenced D
+  times by season and then d times. The model says the scale that you asked for.
+- On the log scale, each forecast lies within its interval.
 - `build` reports a season's strength just when the period is over 1 and there are 3m values. D is 1
   if that strength is over 0.5 and your limit allows, and otherwise 0. Working it out is only tested.
 - A series that tests as steady isn't differenced again by `build`. One that doesn't is, until your
@@ -187,9 +232,11 @@ It's proved that these checks can't be skipped.
   the test is right is only tested, on polynomials with known roots, and by counting the roots of
   fitted models with no season another way.
 - A model whose mean, noise or residuals are NaN or infinite is refused, and so is such a forecast.
+- On the log scale, no forecast or end of an interval is negative. The prover can't follow `exp`, so
+  its sign is checked, and a negative one would panic.
 
 ## What's only tested
-The rest of the floating-point work is, including that forecasts are on your series' own scale.
+The rest of the floating-point work is, including that forecasts are in your series' own units.
 - A model's likelihood, AICc, residuals, forecasts and intervals are compared with a plain version
   that shares no code with it, and factors the whole covariance matrix. That includes seasonal
   models, with up to two seasonal differences.
@@ -201,7 +248,11 @@ The rest of the floating-point work is, including that forecasts are on your ser
   and after a seasonal difference for no terms.
 - Three or more periods of a repeating pattern, on a level or a line, are forecast to go on just so,
   wherever in the season they stop. That's exact for whole numbers up to 2^53, and otherwise it's to
-  within rounding.
+  within rounding. On the log scale, a pattern goes on if it's level or grows by a steady percentage,
+  but only to within rounding, even for whole numbers.
+- On the log scale, the tests, the history, the model and the forecasts are compared with those from
+  taking logarithms by hand. `fit` with the chosen order has to give the very same model and
+  forecasts, and `build` and `fit` have to refuse the first bad value.
 - The search's history is compared with that of a plain search, which calls `fit`. That includes
   short, noisy waves, hemmed in or not, and seasonal searches. `fit` with the chosen order has to
   give the very same model.
