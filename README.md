@@ -181,26 +181,27 @@ refused as `:overflow`, so ask for fewer steps.
 
 ## What's proved
 The search:
-- Every model in a search has the same d, D and period, and the function that compares two scores is
-  only ever given such a pair, on the same scale.
+- A search only compares the scores of models with the same d, D, period and scale.
 - One call of `build` never fits an order twice. Its history has one entry for each fit, with that
-  fit's own score, or its own reason for having none. Where a mean is optional, one fit tries the
-  order both with it and without.
+  fit's own score, or its own reason for having none. Choosing whether an order has a mean is part
+  of its one fit, and that choice is only tested.
 - Every order in the history is within your limits. The chosen model is one of those fits, none had
   a lower AICc, and a tie went to the earlier one.
-- A search tries its starting points, its two long lags and each neighbor of its best order, as far
-  as your limits and the series' length allow, unless the series has no noise to explain. The route
-  between those is only tested.
-- If a search of a series with noise ends hemmed in, it has tried every allowed order with p + q of 5
-  or less. That no other search looks further is only tested.
-- Those small orders share the P and Q of some order in the history, and so do the long lags. That
-  it's the order that was best at the time is only tested.
+- Unless the series is an exact fit, a search tries at least these orders, as far as your limits and
+  the series' length allow:
+  - its six starting orders, which NOTES.md lists
+  - the largest p with q = 0, and the largest q with p = 0, up to 12
+  - each neighbor of the chosen order, which is a step of up to one in p and q, or in P and Q
+  - every p and q that add up to 5 or less, if it ends hemmed in, as described above
+
+  The rest of its route is only tested. That includes which P and Q go with the largest and the small
+  orders, and that it only looks further when it's hemmed in.
 - `build` never loops forever.
 
 The report:
-- The fitting is always handed your own series, or on the log scale its logarithms, differenced D
-  times by season and then d times. The model says the scale that you asked for.
-- On the log scale, each forecast lies within its interval.
+- Every fit is of your own series, or on the log scale its logarithms, differenced D times by season
+  and then d times. `model.scale` is the scale that you asked for.
+- On the log scale, each forecast lies within its interval. On the original scale that's only tested.
 - `build` reports a season's strength just when the period is over 1 and there are 3m values. D is 1
   if that strength is over 0.5 and your limit allows, and otherwise 0. Working it out is only tested.
 - A series that tests as steady isn't differenced again by `build`. One that doesn't is, until your
@@ -208,29 +209,33 @@ The report:
 - The forecasts and the checks are the chosen model's own, for the steps and the confidence that you
   asked for. Their values are only tested.
 - A model has p, q, P and Q coefficients and a residual for each differenced value. With no difference
-  of either kind it has a mean. With a seasonal difference and any second one it has none, unless the
-  series has no noise.
-- The KPSS test passes a statistic up to 0.463. Ljung-Box passes a p-value of 0.05 or more, and takes
-  the lags and degrees of freedom that it should. Working out the statistics is only tested.
+  of either kind it has a mean. With a seasonal difference and any second one it has none, unless it's
+  an exact fit.
+- The drift test passes a KPSS statistic of up to 0.463.
+- The errors look like noise just when their Ljung-Box p-value is 0.05 or more. That test takes one lag
+  for each five residuals, up to 24 or 2m, whichever is more, and at least three more lags than there
+  are coefficients. **So with fewer than 5m residuals, it can pass a model that has missed the season.**
 
 Whole numbers:
 - `whole.difference` gives the exact differences, and `whole.restore` always turns them back into the
   original. It refuses only more passes than there are values, or a difference that overflows.
   Neither call can panic.
 - The same goes for `whole.difference_seasonally` and `whole.restore_seasonally`, where the seasonal
-  difference counts as one pass for each value in the period.
+  difference counts as one pass for each value in the period. But passing a period under 1 panics, so
+  check one from outside with `whole.Period.of(n)`.
 
-**Where the proofs stop.** They take the scores, the statistics and the test of whether a series has
-any noise as given. Outside `whole`, they're about calls that return, and it's only tested that a good
-series gets a model, and that an order which suits it isn't refused. About 45 run-time guards remain
-there, which would panic on a bug. One is that an AICc isn't NaN, a few are that the search only makes
-valid orders, and the rest are on the sizes of internal lists.
+**Where the proofs stop.** They take the scores, the statistics and what counts as an exact fit as
+given. It's only tested that the season's strength and the drift tests are of the right values, such
+as the logarithms, and that the report gives the drift test's own verdicts. Outside `whole`, the proofs
+are about calls that succeed, so it's only tested that a good series gets a model, and that an order
+which suits it isn't refused. Nor do they rule out a panic there: about 45 run-time checks remain,
+mostly on the sizes of internal lists, and a bug could fail one.
 
 ## What's checked on every call
 It's proved that these checks can't be skipped.
-- A fit only becomes a `Model` if each of its four polynomials passes the test of its roots. That
-  the test is right is only tested, on polynomials with known roots, and by counting the roots of
-  fitted models with no season another way.
+- You never get an unstable model: each of its four polynomials has to pass a test that its roots are
+  beyond 1.01. That this test is right is only tested, on polynomials with known roots, and against a
+  second way of counting the roots of fitted models with no season.
 - A model whose mean, noise or residuals are NaN or infinite is refused, and so is such a forecast.
 - On the log scale, no forecast or end of an interval is negative. The prover can't follow `exp`, so
   its sign is checked, and a negative one would panic.
