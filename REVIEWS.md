@@ -48,3 +48,57 @@ All of it went through callers that aren't committed.
 The other named gaps that I tried did less harm. A perfect cycle with no period, a slow wave and
 doubling on the original scale all get poor models, but a check fails each time. Of the 3,800 fits
 above, 145 missed the highest peak, by 5.8 in log-likelihood at most.
+
+## 2027-01-07, a second review, at 440098f
+I found no bug either, but there are three more gaps. The first matters most, since its bad answer
+usually passes both checks.
+
+### What I tried
+I looked where the review above didn't, through a caller that isn't committed. Nothing panicked.
+- 3,000 seasonal builds and fits, up to (5,2,3)(2,2,2), with roots near the margin, and periods so
+  short that the ordinary and seasonal lags overlap. I compared the 2,075 that weren't refused with
+  a 60-digit version that I wrote apart. Log-likelihoods agreed to 4e-5, and forecasts to 4e-6 of a
+  standard error.
+- 1,000 seasonal series of 144 values, changing one thing at a time. Reversing time never changed the
+  order or its AICc. Seasonal limits of 0 always gave the very forecasts of period 1. Standard errors
+  and intervals matched my own to 2e-12, and the slowest build took 0.4 s.
+- Whether refusals are deserved. Of 4,000 fits of an MA(1), 696 were refused, and on a grid only 2 of
+  those had their highest peak clearly inside the margin. Of 1,000 fits of known processes from 3,000
+  values each, none was refused.
+- 7,600 builds of everyday shapes, against values that I held back: meter readings, timestamps,
+  interest and loans in cents, sparse counts, closed days, month lengths, decay and logistic growth.
+- Limits up to 1,000 on series that draw the search to large orders, named orders with up to 168 lags
+  or 30 differences, 100,000 values that are nearly all 0, and eight series of a million.
+
+### Gaps for the owner to decide, worst first
+1. **One wild value can lose the season, however long the series, and both checks pass.** Take the
+   144 airline counts of the log scale's ticket, with period 12. On the log scale, the next July is
+   670 and November is 430. Now put 1 in place of the 199 at index 30, as a user might for a closed
+   month, since 0 is refused. The strength falls from 0.927 to −0.002, and the model is
+   ARIMA(5,1,0)(0,0,0)[12]. July is 462 (about 140 to 1,500), and November 457. `is_steady()` is
+   true, and the errors pass as noise with a p-value of 0.98. Only the wide intervals show it.
+
+   The season was lost, with both checks passing, for 102 of the 144 places where that 1 could go. On
+   the original scale, an extra zero (1990 for 199) did the same in 118. It follows from the owner's
+   formula for the strength, but README.md says nothing of outliers. Should it, or should the report
+   flag a huge residual?
+2. **A line plus noise gets a poor model, slowly.** Its differences need a moving-average coefficient
+   of −1, which the margin refuses, so the search usually ends at ARIMA(5,1,0). For 1,000 values of
+   100 + t plus noise of deviation 3, 95 of 100 series failed the noise check. The interval 100 steps
+   ahead was typically 19 wide, where 12 is right. Plain noise can meet the same fate, the one time in
+   twenty that the drift test raises a false alarm.
+
+   With t / 1,000 plus noise of deviation 1, 16 of the 22 fits are refused. 100,000 values took 21 to
+   24 s, and a million took 141 to 293 s, with up to four builds running on four cores. A random walk
+   of a million took 3 s. README.md gives half a minute, and warns only of strong cycles. Its advice on
+   the margin is to difference once more, and here the trouble is the difference itself.
+3. **On the log scale, a total that starts near 0 gets absurd forecasts a few steps ahead.** This is
+   kin to gap 4 above. Build 1, 2, … 120, and step 12 is 0.00003 (3e-69 to 3e59), where a user
+   expects 132. Build 1, 2, … 100, 30 steps ahead, and it's refused as `:overflow`, though README.md
+   only warns of that far ahead. Both checks fail for these two models. But of 200 running totals of
+   36 values, from 1 in random steps of 1 to 100, 103 passed both, and 5 of those were out more than
+   fivefold at step 12.
+
+The local search, which README.md names as a gap, seldom did harm. Lower limits found a better AICc
+for 38 of the 1,000 seasonal series, but only once by more than 3. That was by 19.7, where the default
+limits missed a seasonal term.
