@@ -94,6 +94,13 @@ pub const days: List<F64> = [
   81, 85, 82, 84, 90, 58, 42, 80, 87, 87, 86, 100, 62, 49, 89, 92, 90,
 ]
 
+// A shop's sales for 35 months. They're about 100, and 300 each December.
+pub const shop: List<F64> = [
+  100, 102, 99, 101, 98, 103, 100, 97, 101, 104, 99, 300,
+  101, 99, 102, 100, 97, 101, 103, 99, 100, 102, 98, 305,
+  99, 101, 100, 103, 98, 100, 102, 101, 97, 100, 103,
+]
+
 // ARIMA(p,d,q)(P,D,Q)[period].
 pub fn seasonal_order(
   ordinary: (Size, Size, Size),

@@ -1,0 +1,55 @@
+// Builds from fewer than three periods of values.
+import arima { Forecast, Report }
+import ../samples { all_near, passengers, shop }
+
+fn has_season(report: Report, strength: F64, tolerance: F64) -> Bool {
+  report.season_test is some(outcome)
+    and outcome.is_seasonal
+    and outcome.strength.is_near(strength, tolerance)
+}
+
+fn figures(forecast: Forecast) -> List<F64> { [forecast.value, forecast.low, forecast.high] }
+
+test "the shop's next December is like its other two" {
+  report = arima.build(shop, steps: 1, period: 12)
+  expect all_near(figures(report.forecasts[0]), [303.1, 299.1, 307.1], 0.1)
+  expect has_season(report, 0.9985, 1e-4) and "{report.model.order}" == "ARIMA(0,0,1)(0,1,0)[12]"
+}
+
+test "two years are enough for a season" {
+  report = arima.build(shop[..24], steps: 12, period: 12)
+  expect all_near(figures(report.forecasts[11]), [305.0, 300.3, 309.7], 0.1)
+  expect has_season(report, 0.9991, 1e-4) and "{report.model.order}" == "ARIMA(0,0,0)(0,1,0)[12]"
+}
+
+test "a short series is seasonal if its strength is over 0.9" {
+  report = arima.build(passengers[..24], steps: 7, period: 12)
+  expect all_near(figures(report.forecasts[6]), [192.0, 159.7, 224.3], 0.1)
+  expect has_season(report, 0.903, 1e-3) and "{report.model.order}" == "ARIMA(0,1,0)(0,1,0)[12]"
+}
+
+test "a weaker one isn't, but can still get seasonal terms" {
+  report = arima.build(passengers[..30], steps: 1, period: 12)
+  expect "{report.model.order}" == "ARIMA(0,1,0)(1,0,0)[12]"
+  expect report.forecasts[0].value.is_near(194.6, 0.1)
+  expect report.season_test is some(outcome)
+    and outcome.strength.is_near(0.793, 1e-3)
+    and not outcome.is_seasonal
+}
+
+test "the shortest patterns go on exactly" {
+  rising = arima.build([1, 1, 1, 9, 3, 3, 3, 11], steps: 4, period: 4)
+  expect rising.forecasts.map(each => each.value) == [5.0, 5.0, 5.0, 13.0]
+  expect has_season(rising, 1.0, 1e-3)
+
+  level = arima.build([1, 1, 9, 1, 1, 9, 1], steps: 3, period: 3)
+  expect level.forecasts.map(each => each.value) == [1.0, 9.0, 1.0]
+}
+
+test "there's no strength from under two periods, or under a period and four values" {
+  months = arima.build(shop[..23], steps: 1, period: 12)
+  expect months.season_test is none and months.forecasts[0].value.is_near(109.0, 0.1)
+
+  thirds = arima.build([1, 1, 9, 1, 1, 9], steps: 1, period: 3)
+  expect thirds.season_test is none and thirds.forecasts[0].value.is_near(3.67, 0.01)
+}
