@@ -122,14 +122,14 @@ pub fn build(
   // It was differenced by season just when the test and the limit call for that, and only once.
   claim if succeeds {
     result.model.order.period == period
-      and (result.season_test is none) == (period == 1 or series.size < 3 * period)
+      and (result.season_test is none) == (period == 1 or series.size < max(2 * period, period + 4))
       and result.model.order.seasonal_d == Int(
-        result.season_test is some(outcome) and outcome.strength > 0.5 and limits.max_seasonal_d > 0
+        result.season_test is some(outcome) and outcome.is_seasonal and limits.max_seasonal_d > 0
       )
   }
 
   claim if succeeds and result.season_test is some(outcome) {
-    outcome.is_seasonal == (outcome.strength > 0.5)
+    outcome.is_seasonal == (outcome.strength > if series.size < 3 * period { 0.9 } else { 0.5 })
   }
 
   // Then it was differenced until it first tested as steady, or a limit was reached.

@@ -161,7 +161,7 @@ test "a pattern that grows by a steady percentage goes on, wherever in the seaso
   (level, growth) = (each(1.0, 250.0, 1e-200), each(1.0, 1.0001, 0.9))
   pattern = noise(seed: period, size: period).map(value => level * (height * value).exp())
   series = List.filled_by(6 * period, at => pattern[at % period] * growth.pow(F64(at)))
-  for size in 3 * period..=4 * period {
+  for size in max(2 * period, period + 4)..=4 * period {
     report = arima.build(series[..size], steps: 2 * period, period: period, scale: :log)
     for at, forecast in report.forecasts {
       expect forecast.low == forecast.high

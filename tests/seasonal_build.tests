@@ -92,11 +92,11 @@ test "a pattern on a line is an exact fit" {
   expect report.forecasts.all(each => each.low == each.high)
 }
 
-// Builds from three periods and more, up to each place in the season, and forecasts two periods.
+// Builds from each length that shows a season, up to four periods, and forecasts two more.
 fn expect_to_go_on(pattern: [F64], level: F64, slope: F64, tolerance: F64) {
   period = pattern.size
   series = List.filled_by(6 * period, at => level + slope * F64(at) + pattern[at % period])
-  for size in 3 * period..=4 * period {
+  for size in max(2 * period, period + 4)..=4 * period {
     forecasts = arima.build(series[..size], steps: 2 * period, period: period).forecasts
     expected = series[size..size + 2 * period]
     expect all_near(forecasts.map(each => each.low), expected, tolerance)

@@ -1,6 +1,6 @@
 // Builds from fewer than three periods of values.
 import arima { Forecast, Report }
-import ../samples { all_near, passengers, shop }
+import ../samples { all_near, noise, passengers, shop }
 
 fn has_season(report: Report, strength: F64, tolerance: F64) -> Bool {
   report.season_test is some(outcome)
@@ -52,4 +52,21 @@ test "there's no strength from under two periods, or under a period and four val
 
   thirds = arima.build([1, 1, 9, 1, 1, 9], steps: 1, period: 3)
   expect thirds.season_test is none and thirds.forecasts[0].value.is_near(3.67, 0.01)
+}
+
+test "a regular peak comes back, wherever it falls and the series stops, on either scale" {
+  (period, slope, scale) = (each(4, 7, 12), each(0.0, 0.5), each(arima.Scale.all))
+  for size in 2 * period..3 * period {
+    for peak in 0..period {
+      expected = List.filled_by(size + period, at => {
+        (usual, rise) = (if at % period == peak { 300.0 } else { 100.0 }, slope * F64(at))
+        if scale is :log { usual * (rise / 100.0).exp() } else { usual + rise }
+      })
+
+      shocks = noise(seed: size * period + peak, size)
+      series = List.filled_by(size, at => expected[at] + shocks[at])
+      forecasts = arima.build(series, period, period: period, scale: scale).forecasts
+      expect all_near(forecasts.map(each => each.value), expected[size..], 20.0)
+    }
+  }
 }
