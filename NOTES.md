@@ -45,8 +45,11 @@
   subtracting the centered moving average of one period, which for even m spans m + 1 values, with
   half weight on the outer two. W is their sum of squares about the mean for their own place in the
   season, and T about the overall mean. It's 0 if they differ only by rounding, and can be negative.
-- D is 1 if the strength is over 0.5 and my limit allows, and is never more. The drift tests then
-  choose d on the result. With period 1, or fewer than 3m values, there's no test, and D is 0.
+- With fewer than 3m values, the strength is of them all, less a straight line in place of the moving
+  average. Over one period, that line rises by the mean of the seasonal differences.
+- A series is seasonal if its strength is over 0.5, or over 0.9 with fewer than 3m values. Then D is
+  1, if my limit allows, and it's never more. The drift tests choose d on the result. With period 1,
+  or fewer than 2m values, or fewer than m + 4, there's no test, and D is 0.
 - The drift test is at 5%, so n values drift if their KPSS statistic is over 0.463. It looks at
   3 √n / 13 lags, rounded down.
 - The Ljung-Box test is at 5% too. It looks at one lag for each five residuals, up to 24 or 2m,

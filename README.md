@@ -109,13 +109,13 @@ ARIMA(1,0,0)(1,1,0)[7]
 | `Limits` | `max_seasonal_p` and `max_seasonal_q` are 2 by default, and `max_seasonal_d` is 1. `build` takes one seasonal difference at most, whatever the limit. |
 | `Order` | `seasonal_p`, `seasonal_d` and `seasonal_q` are 0 by default, and `period` is 1. So the airline model is `Order { p: 0, d: 1, q: 1, seasonal_d: 1, seasonal_q: 1, period: 12 }`. |
 | `Model` | `seasonal_ar` and `seasonal_ma` have the signs of `ar` and `ma`, and their own 1.01 margin, in whole seasons. The residuals start at index d + mD. |
-| `Report` | `season_test` has the season's `strength`, and `is_seasonal` if that's over 0.5. Then D is 1, if your limit allows. It's none with period 1, or fewer than 3m values. |
+| `Report` | `season_test` has the season's `strength`, and `is_seasonal` if that's over 0.5, or over 0.9 with fewer than 3m values. Then D is 1, if your limit allows. It's none with period 1, or too few values. |
 
 A pattern that lists every field of an `Order`, `Limits` or `Report` has to name these too, or end
 with `..`.
 
-**An order needs p + d + q + m(P + D + Q) + 4 values,** and `build` needs 3m to take a seasonal
-difference. A shorter series gets D = 0, and only the seasonal terms that it has room for.
+**An order needs p + d + q + m(P + D + Q) + 4 values,** and `build` needs both 2m and m + 4 to
+measure the season. A shorter series gets D = 0, and only the seasonal terms that it has room for.
 
 **Period 0 is refused by its type, and so is an `Order` with period 1 and a P, D or Q.** A literal
 doesn't compile, and anything else panics. Check a period from outside with `arima.Period.of(n)`.
@@ -202,8 +202,9 @@ The report:
 - Every fit is of your own series, or on the log scale its logarithms, differenced D times by season
   and then d times. `model.scale` is the scale that you asked for.
 - On the log scale, each forecast lies within its interval. On the original scale that's only tested.
-- `build` reports a season's strength just when the period is over 1 and there are 3m values. D is 1
-  if that strength is over 0.5 and your limit allows, and otherwise 0. Working it out is only tested.
+- `build` reports a season's strength just when the period is over 1 and there are both 2m and m + 4
+  values. D is 1 if your limit allows and that strength is over 0.5, or over 0.9 with fewer than 3m
+  values. Otherwise it's 0. Working out the strength is only tested.
 - A series that tests as steady isn't differenced again by `build`. One that doesn't is, until your
   limit is reached or only four values are left. `is_steady()` is the last test's verdict.
 - The forecasts and the checks are the chosen model's own, for the steps and the confidence that you
@@ -251,9 +252,9 @@ The rest of the floating-point work is, including that forecasts are in your ser
 - Where a mean is optional and an order is stable both with it and without, it has one just when that
   lowers its AICc. That's tested for up to two terms, with large drifts for one autoregressive term,
   and after a seasonal difference for no terms.
-- Three or more periods of a repeating pattern, on a level or a line, are forecast to go on just so,
-  wherever in the season they stop. That's exact for whole numbers up to 2^53, and otherwise it's to
-  within rounding. On the log scale, a pattern goes on if it's level or grows by a steady percentage,
+- A repeating pattern, on a level or a line, is forecast to go on just so, from any length at which
+  its season is measured. That's exact for whole numbers up to 2^53, and otherwise it's to within
+  rounding. On the log scale, a pattern goes on if it's level or grows by a steady percentage,
   but only to within rounding, even for whole numbers.
 - On the log scale, the tests, the history, the model and the forecasts are compared with those from
   taking logarithms by hand. `fit` with the chosen order has to give the very same model and

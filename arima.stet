@@ -33,7 +33,7 @@ pub type SeasonTest = season.SeasonTest
 
 pub data Report {
   model: Model,
-  // It's none with period 1, or fewer than three periods of values.
+  // It's none with period 1, or with fewer values than two periods, or than a period and four.
   season_test: SeasonTest? = none,
   // The tests of the series after any seasonal difference, and then 0, 1, … d ordinary ones.
   drift_tests: List<DriftTest>,

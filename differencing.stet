@@ -175,15 +175,17 @@ fn without_season(series: [F64], period: Period, seasonal_d: Size, scale: Scale)
   differenced
 }
 
-// Returns none if there's no season, or too few seasons to tell a pattern from chance.
+// Returns none if there's no season, or too few values to see it twice and to fit its differences.
 pub fn measure_season(series: [F64], period: Period, scale: Scale) -> SeasonTest? fails Problem {
   claim if succeeds {
-    (result is none) == (period == 1 or series.size < 3 * period)
+    (result is none) == (period == 1 or series.size < max(2 * period, period + 4))
   }
 
-  claim if succeeds and result is some(outcome) { outcome.is_seasonal == (outcome.strength > 0.5) }
+  claim if succeeds and result is some(outcome) {
+    outcome.is_seasonal == (outcome.strength > if series.size < 3 * period { 0.9 } else { 0.5 })
+  }
 
-  if period == 1 or period > series.size / 3 { return none }
+  if period == 1 or period > min(series.size / 2, series.size - fewest_values) { return none }
   undifferenced = Differenced(series, period, scale)
   test_for_season(undifferenced.values, period, undifferenced.rounding)
 }

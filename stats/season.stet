@@ -5,23 +5,31 @@ import ./standard { standardize, unit_of }
 
 const seasonal_strength = 0.5
 
+// Fewer than three periods can easily look alike by chance, so they have to be more alike.
+const short_seasonal_strength = 0.9
+
 // The strength is 1 for a pattern that repeats exactly, and near 0, on either side, if there's
 // none.
 pub data SeasonTest { strength: F64, is_seasonal: Bool }
 
 // `rounding` is how far rounding alone could have put two of the values apart.
 pub fn test_for_season(values: [F64], period: Period, rounding: F64) -> SeasonTest {
-  require period <= values.size / 3
+  require period <= values.size / 2
 
-  claim result.is_seasonal == (result.strength > 0.5)
+  claim result.is_seasonal == (result.strength > if values.size < 3 * period { 0.9 } else { 0.5 })
 
+  // A moving average loses a period of values, which a short series can't spare.
+  is_short = period > values.size / 3
   unit = unit_of(values)
-  left = without_trend(values.map(value => value / unit), period)
+  scaled = values.map(value => value / unit)
+  left = if is_short { without_line(scaled, period) } else { without_trend(scaled, period) }
 
-  // Each of those has the rounding of a value, and that of an average.
-  is_flat = left.all(value => value.is_near(left[0], 2.0 * rounding / unit))
+  // Each of those has the rounding of a value, and that of an average. A line's can be twice that.
+  roundings = if is_short { 3.0 } else { 2.0 }
+  is_flat = left.all(value => value.is_near(left[0], roundings * rounding / unit))
   strength = if is_flat { 0.0 } else { strength_of(standardize(left).deviations, period) }
-  SeasonTest { strength, is_seasonal: strength > seasonal_strength }
+  threshold = if is_short { short_seasonal_strength } else { seasonal_strength }
+  SeasonTest { strength, is_seasonal: strength > threshold }
 }
 
 // Subtracts the centered moving average of one period from each value that has one. The sums are
@@ -45,6 +53,29 @@ fn without_trend(values: [F64], period: Period) -> List<F64> {
 
     windows.add(-values[start])
     windows.add(-values[start + second])
+  }
+
+  left
+}
+
+// Subtracts the line from the first value that rises, over one period, by the mean of the seasonal
+// differences. Its sums are exact too.
+fn without_line(values: [F64], period: Period) -> List<F64> {
+  var rise = math.ExactSum.new()
+  for at in period..values.size {
+    rise.add(values[at])
+    rise.add(-values[at - period])
+  }
+
+  // The line is kept multiplied by this weight, so that each step of it is that whole total.
+  weight = F64(period) * F64(values.size - period)
+  var line = math.ExactSum.new(), left = List<F64>()
+  line.add_product(weight, values[0])
+  for value in values {
+    var excess = copy line
+    excess.add_product(-weight, value)
+    left.push(-excess.value() / weight)
+    line.merge(rise)
   }
 
   left

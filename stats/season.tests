@@ -4,10 +4,16 @@ import ../samples { airline, days, noise, summed }
 fn plain_strength(values: [F64], period: Int) -> F64 {
   half = period / 2
   var groups = List.filled(period, List<F64>())
-  for at in half..values.size - half {
-    var total = values[at - half..at + half + 1].sum()
-    if period % 2 == 0 { total -= (values[at - half] + values[at + half]) / 2.0 }
-    groups[at % period].push(values[at] - total / F64(period))
+  if values.size < 3 * period {
+    rises = List.filled_by(values.size - period, at => values[at + period] - values[at])
+    slope = rises.sum() / F64(rises.size) / F64(period)
+    for at, value in values { groups[at % period].push(value - slope * F64(at)) }
+  } else {
+    for at in half..values.size - half {
+      var total = values[at - half..at + half + 1].sum()
+      if period % 2 == 0 { total -= (values[at - half] + values[at + half]) / 2.0 }
+      groups[at % period].push(values[at] - total / F64(period))
+    }
   }
 
   left = groups.flat_map(group => group)
@@ -40,17 +46,36 @@ test "a growing pattern is seasonal once the plain formula passes a half" {
   expect 0 < seasonal < 200
 }
 
+test "with under three periods, it has to pass 0.9" {
+  period = each(3, 4, 7, 12)
+  walk = summed(noise(seed: 1, size: each(2 * period, 2 * period + 1, 3 * period - 1)))
+  var seasonal = 0
+  for step in 0..200 {
+    values = List.filled_by(walk.size, at => walk[at] + F64(at % period * step) / 20.0)
+    outcome = test_for_season(values, period, 0.0)
+    expect outcome.strength.is_near(plain_strength(values, period), 1e-9)
+    expect outcome.is_seasonal == (plain_strength(values, period) > 0.9)
+    seasonal += Int(outcome.is_seasonal)
+  }
+
+  expect 0 < seasonal < 200
+}
+
 test "the units don't change the strength" {
   unit = each(1e-300, -1.0, 1.5e306)
   expect test_for_season(days.map(value => unit * value), 7, 0.0).strength.is_near(0.989, 1e-3)
+
+  short = test_for_season(days[..20].map(value => unit * value), 7, 0.0)
+  expect short.strength.is_near(plain_strength(days[..20], 7), 1e-9)
 }
 
 test "whole numbers show the smallest pattern, and no false one, however steep their trend" {
   (period, slope) = (each(2, 3, 7, 12), each(0, 1, 123_456_789_012_345))
-  line = List.filled_by(40, at => F64((1 << 51) + slope * at))
+  size = each(2 * period, 3 * period - 1, 40)
+  line = List.filled_by(size, at => F64((1 << 51) + slope * at))
   expect test_for_season(line, period, 0.0).strength == 0.0
 
-  spiked = List.filled_by(40, at => line[at] + F64(Int(at % period == 0)))
+  spiked = List.filled_by(size, at => line[at] + F64(Int(at % period == 0)))
   expect test_for_season(spiked, period, 0.0).strength == 1.0
 }
 

@@ -48,9 +48,10 @@ test "three seasons are tested whatever the limit, and get one seasonal differen
   expect (report.model.order.d, report.model.order.seasonal_d) == (1, seasonal_d)
 }
 
-test "fewer than three seasons aren't tested, but can still get seasonal terms" {
+test "a season that's too weak for under three periods can still get seasonal terms" {
   report = arima.build(airline()[..35], steps: 0, period: 12)
-  expect report.season_test is none
+  expect report.season_test is some(outcome)
+    and not outcome.is_seasonal
     and report.model.order == seasonal_order((0, 1, 0), (1, 0, 0), 12)
   expect all_near(report.model.seasonal_ar, [0.842], 1e-3)
     and report.model.aicc.is_near(-82.64, 0.01)
