@@ -20,6 +20,8 @@ pub data NoiseChecks {
   p_value: F64,
   // Whether the p-value is at least 0.05.
   looks_like_noise: Bool,
+  // The index in the series of the largest error, if that's over ten times the errors' median size.
+  wild_index: Size? = none,
 }
 
 // `terms` is the number of coefficients that were fitted, each of which costs a degree of freedom.
