@@ -38,3 +38,43 @@ test "11 times the median size is wild, and 9 times isn't" {
   expect arima.fit(series, mean_only).check_residuals().wild_index == 3
   expect arima.fit(series[..10], mean_only).check_residuals().wild_index is none
 }
+
+test "an extra zero is flagged wherever it's typed, or else at a later value that it feeds" {
+  limits = arima.Limits { max_p: 2, max_q: 0, max_seasonal_p: 1, max_seasonal_q: 0 }
+  for at, count in passengers {
+    report = arima.build(mistyped(passengers, at, 10.0 * count), 0, limits, period: 12)
+    Order { p, d, q, seasonal_p, seasonal_d, seasonal_q, .. } = report.model.order
+    longest_lag = p + d + q + 12 * (seasonal_p + seasonal_d + seasonal_q)
+    expect report.checks.wild_index is some(index) and at <= index <= at + longest_lag
+  }
+}
+
+// The rule as NOTES.md gives it. The last residual is that of the series' last value.
+fn plain_wild_index(residuals: [F64], series_size: Size) -> Int? {
+  sizes = residuals.map(residual => residual.abs())
+  (rising, count) = (sizes.sorted(), sizes.size)
+  median = if count % 2 == 1 {
+    rising[count / 2]
+  } else {
+    (rising[count / 2 - 1] + rising[count / 2]) / 2.0
+  }
+
+  if rising[count - 1] <= 10.0 * median { return none }
+  series_size - count + try sizes.find(rising[count - 1])
+}
+
+test "any model flags just what the plain rule does" (values: [u8; 15], place: u8, wild: u16) {
+  series = mistyped(values.map(value => F64(value) + 1.0), Int(place) % 15, F64(wild) + 1.0)
+  for (d, seasonal_d) in [(0, 0), (1, 0), (2, 0), (0, 1), (1, 1), (0, 2)] {
+    for scale in arima.Scale.all {
+      model = arima.fit(series, seasonal_order((0, d, 0), (0, seasonal_d, 0), 3), scale)
+      expect model.check_residuals().wild_index == plain_wild_index(model.residuals, series.size)
+    }
+  }
+}
+
+test "an exact fit has no flag, even if rounding moved just one of its values" {
+  series = mistyped([0.3; 20], 7, each(0.3, 0.1 + 0.2))
+  model = arima.fit(series, Order { p: each(0, 1), d: each(0, 1), q: 0 }, each(arima.Scale.all))
+  expect model.aicc == -F64.infinity() and model.check_residuals().wild_index is none
+}
