@@ -55,6 +55,9 @@
 - The Ljung-Box test is at 5% too. It looks at one lag for each five residuals, up to 24 or 2m,
   whichever is more, and at no fewer than p + q + P + Q + 3. Like AICc and the noise, it counts the
   seasonal coefficients.
+- The checks flag the largest residual in size if it's over ten times the median size, which for an
+  even count is halfway between the middle two. That goes by the model's residuals as they stand, so
+  their rounding can settle a tie, or a ratio of just ten.
 - With no difference of either kind, a model always has a mean. With a seasonal difference and any
   second one, it has none, unless it's an exact fit. Otherwise the order's one fit finds the best
   coefficients with a mean and without, and keeps the stable choice with the lower AICc. If only the

@@ -15,6 +15,8 @@ fn main() {
     Log.line("the model doesn't explain this series well")
   }
 
+  if report.checks.wild_index is some(at) { Log.line("look for a mistake at or before index {at}") }
+
   Console.print("{report.model.order}")
   for forecast in report.forecasts {
     Console.print("{forecast.value.round()} ({forecast.low.round()} to {forecast.high.round()})")
@@ -35,13 +37,20 @@ demo/main.stet is a longer example, which prints the whole report.
 | `build(series, steps, limits, confidence, period, scale)` | Returns the `model`, its `season_test` and `drift_tests`, the `checks` of its errors, the search's `history` and the `forecasts`. By default p and q go up to 5, d goes up to 2, intervals are 95%, the period is 1, for no season, and the scale is `:original`. |
 | `fit(series, order, scale)` | Fits one order that you name. |
 | `model.forecast(steps, confidence)` | Forecasts again, in the series' own units. |
-| `model.check_residuals()` | Returns the errors' autocorrelations, and a Ljung-Box test of them. |
+| `model.check_residuals()` | Returns the errors' autocorrelations, a Ljung-Box test of them, and the `wild_index` of any wild value. |
 | `whole.difference(series, times)`, `whole.restore(differenced)` | Differences a list of `Int`, and undoes that exactly. They need `import local/arima/whole`. |
 | `whole.difference_seasonally(series, period, times)`, `whole.restore_seasonally(differenced)` | The same, with one difference at the lag of the period before `times` ordinary ones, which is 0 by default. It needs `period + times` values, and the result is in `rest.changes`. |
 
 **Look at `is_steady()` and `checks.looks_like_noise`,** because you get the best model that was found
 even if the series still drifts at your limit on d, or the model's errors aren't noise. A series
 can't have gaps, and the search is local, so it can miss a better order elsewhere.
+
+**Look at `checks.wild_index` too,** because one wild value can spoil the forecasts while both of those
+pass. If the largest residual in size is over ten times the residuals' median size, this is its index
+in your series, and otherwise it's none. It changes no model and no other verdict. **The mistake may
+lie earlier than that index,** since a value also feeds the predictions after it, and the first
+d + mD values have no residual of their own. **A true value can be flagged too,** such as a December
+that has only been seen once, or any change in a series that mostly stands still.
 
 **A search that's hemmed in looks further, and takes longer.** It's hemmed in if it ends at an order
 (p, q) whose errors don't look like noise, and each of (p + 1, q), (p, q + 1) and (p + 1, q + 1) was
@@ -89,6 +98,8 @@ fn main() {
   if not report.is_steady() or not report.checks.looks_like_noise {
     Log.line("the model doesn't explain this series well")
   }
+
+  if report.checks.wild_index is some(at) { Log.line("look for a mistake at or before index {at}") }
 
   Console.print("{report.model.order}")
   for forecast in report.forecasts {
@@ -149,6 +160,8 @@ fn main() {
   if not report.is_steady() or not report.checks.looks_like_noise {
     Log.line("the model doesn't explain this series well")
   }
+
+  if report.checks.wild_index is some(at) { Log.line("look for a mistake at or before index {at}") }
 
   Console.print("{report.model.order} on the {report.model.scale} scale")
   for forecast in report.forecasts {
@@ -216,6 +229,8 @@ The report:
 - The errors look like noise just when their Ljung-Box p-value is 0.05 or more. That test takes one lag
   for each five residuals, up to 24 or 2m, whichever is more, and at least three more lags than there
   are coefficients. **So with fewer than 5m residuals, it can pass a model that has missed the season.**
+- A `wild_index` is where the largest residual in size falls in your series, and a tie goes to the
+  earlier one. That it's given just when that's over ten times the median is only tested.
 
 Whole numbers:
 - `whole.difference` gives the exact differences, and `whole.restore` always turns them back into the
@@ -262,8 +277,8 @@ The rest of the floating-point work is, including that forecasts are in your ser
 - The search's history is compared with that of a plain search, which calls `fit`. That includes
   short, noisy waves, hemmed in or not, and seasonal searches. `fit` with the chosen order has to
   give the very same model.
-- The season's strength, the drift test, with its number of lags, and the Ljung-Box test are compared
-  with their plain formulas, on both sides of their thresholds.
+- The season's strength, the drift test, with its number of lags, the Ljung-Box test and the flag for
+  a wild value are compared with their plain formulas, on both sides of their thresholds.
 - Coefficients, AICc, forecasts and chosen orders are compared with R's well-known results for its
   `lh` and `WWWusage` series. Those were written down from memory, and not from a run of R.
 - Simulations check how often intervals hold the true value, and how often the two tests raise a

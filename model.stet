@@ -7,7 +7,7 @@ import ./order { Order }
 import ./problem { Problem }
 import ./scale { Scale }
 import ./stats/distributions { normal_half_width }
-import ./stats/noise { NoiseChecks, check_noise }
+import ./stats/noise { NoiseChecks, check_noise, is_first_largest }
 
 // Akaike's information criterion, corrected for small samples. Lower is better.
 pub type Aicc = F64 where not it.is_nan()
@@ -139,13 +139,16 @@ fn mean_rule(order: Order) -> MeanRule {
   if order.seasonal_d > 0 and differences > 1 { :unwanted } else { :if_better }
 }
 
-// Tests the residuals for autocorrelation that the model has left unexplained.
+// Tests the residuals for autocorrelation that the model has left unexplained, and for a wild one.
 pub fn Model.check_residuals(self) -> NoiseChecks {
   spec terms = @order.p + @order.q + @order.seasonal_p + @order.seasonal_q
+  spec first = @order.d + @order.period * @order.seasonal_d
 
-  claim identical(result, check_noise(@residuals, terms, @order.period))
+  claim identical(result, check_noise(@residuals, terms, @order.period, first))
+  claim if result.wild_index is some(index) { is_first_largest(@residuals, index - first) }
 
-  check_noise(@residuals, @order.coefficient_count(), @order.period)
+  start = @order.d + @order.period * @order.seasonal_d
+  check_noise(@residuals, @order.coefficient_count(), @order.period, start)
 }
 
 // The chance that an interval should have of holding the true value, such as 0.95.

@@ -25,6 +25,7 @@ fn main() {
 
   verdict = if report.checks.looks_like_noise { "look like noise" } else { "still have a pattern" }
   Console.print("its errors {verdict} (Ljung-Box p = {report.checks.p_value.to_fixed(2)})")
+  if report.checks.wild_index is some(at) { Console.print("its error at index {at} is wild") }
 
   for at, forecast in report.forecasts {
     range = "{forecast.low.to_fixed(1)} to {forecast.high.to_fixed(1)}"

@@ -1,13 +1,16 @@
-// Checks whether a model's leftover errors look like noise.
+// Checks whether a model's leftover errors look like noise, and whether one of them is wild.
 import math
+import sorted
 import ../period { Period }
 import ./distributions { chi_squared_tail, normal_half_width }
-import ./standard { standardize }
+import ./standard { largest_magnitude, standardize }
 
 const significance = 0.05
 
 // This reaches a year of months or a day of hours, where a pattern is most likely to be left.
 const usual_lags = 24
+
+const wild_ratio = 10.0
 
 pub data NoiseChecks {
   // The errors' autocorrelations at lags 1, 2, 3 and so on.
@@ -25,7 +28,13 @@ pub data NoiseChecks {
 }
 
 // `terms` is the number of coefficients that were fitted, each of which costs a degree of freedom.
-pub fn check_noise(residuals: [F64], terms: Int, period: Period = 1) -> NoiseChecks {
+// `start` is the first residual's index in the series.
+pub fn check_noise(
+  residuals: [F64],
+  terms: Int,
+  period: Period = 1,
+  start: Size = 0,
+) -> NoiseChecks {
   require 0 <= terms <= residuals.size - 4
 
   claim result.autocorrelations.size == max(min(max(24, 2 * period), residuals.size / 5), terms + 3)
@@ -50,7 +59,27 @@ pub fn check_noise(residuals: [F64], terms: Int, period: Period = 1) -> NoiseChe
     degrees_of_freedom: lags - terms,
     p_value,
     looks_like_noise: p_value >= significance,
+    wild_index: find_wild(residuals).map(at => start + at),
   }
+}
+
+fn find_wild(residuals: [F64]) -> Size? {
+  claim if result is some(at) { is_first_largest(residuals, at) }
+
+  largest = try residuals.find_max_by(residual => residual.abs())
+  (lower, upper) = middle_sizes(residuals)
+
+  // Halving the ratio loses no digits, where halving a tiny sum could.
+  if residuals[largest].abs() > wild_ratio / 2.0 * (lower + upper) { largest } else { none }
+}
+
+// The median size is halfway between these two. For an odd count, they're the same.
+fn middle_sizes(values: [F64]) -> (F64, F64) {
+  require not values.is_empty()
+
+  var sizes = values.map(value => value.abs())
+  sorted.select_nth(edit sizes, values.size / 2, (a, b) => a < b)
+  (largest_magnitude(sizes[..values.size.ceil_div(2)]), sizes[values.size / 2])
 }
 
 fn autocorrelations_of(values: [F64], lags: Size) -> List<F64> {
@@ -62,4 +91,11 @@ fn autocorrelations_of(values: [F64], lags: Size) -> List<F64> {
   List.filled_by(lags, at => {
     math.dot(deviations[at + 1..], deviations[..deviations.size - at - 1]) / squares
   })
+}
+
+// Nothing is larger in size than the value at this index, and nothing before it is as large.
+pub spec fn is_first_largest(values: [F64], index: Int) -> Bool {
+  0 <= index < values.size and every at, value in values {
+    if value.abs() >= values[index].abs() { value.abs() == values[index].abs() and at >= index }
+  }
 }

@@ -90,3 +90,23 @@ test "a pattern that repeats every twelve values is noticed" {
 }
 
 expect check_noise([0.0; 10], terms: 0).p_value == 1.0
+
+test "an error is wild once it's over ten times the median size, in any units" {
+  (others, median) = each(([1.0, -2.0, 3.0, -9.0][..], 3.0), ([1.0, -2.0, 3.0, -4.0, 9.0][..], 3.5))
+  unit = each(1.0, -1.0, 5e-324, F64(1).ldexp(1018))
+  for (extra, expected) in [(0.0, none), (1.0, some(0))] {
+    expect find_wild(([10.0 * median + extra] + others).map(size => unit * size)) == expected
+  }
+}
+
+test "a tie for the largest error goes to the earlier one" {
+  sign = each(1.0, -1.0)
+  expect find_wild([1.0, sign * 50.0, 1.0, -50.0, 1.0]) == 1
+}
+
+test "if most errors are 0, any other is wild" {
+  expect find_wild([0.0, 0.0, 1e-300, 0.0]) == 2
+  expect find_wild([0.0; 4]) is none
+}
+
+expect find_wild([1.7e308, -1.7e308, 1.7e308, -1.6e308]) is none
