@@ -101,6 +101,9 @@ pub const shop: List<F64> = [
   99, 101, 100, 103, 98, 100, 102, 101, 97, 100, 103,
 ]
 
+// Each of these is a larger percentage up on the one before.
+pub const quickening: List<F64> = [100, 102, 107, 113, 122, 135, 153, 175, 205, 246, 301, 374]
+
 // ARIMA(p,d,q)(P,D,Q)[period].
 pub fn seasonal_order(
   ordinary: (Size, Size, Size),

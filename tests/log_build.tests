@@ -1,5 +1,5 @@
 import arima { Forecast, Limits, Order }
-import ../samples { all_near, days, hormone, noise, passengers, seasonal_order, users }
+import ../samples { all_near, days, hormone, noise, passengers, quickening, seasonal_order, users }
 
 fn figures(forecast: Forecast) -> List<F64> {
   [forecast.value, forecast.low, forecast.high, forecast.standard_error]
@@ -53,6 +53,13 @@ test "a falling series stays above 0 on the log scale" {
   expect all_near([report.forecasts[5].low, report.forecasts[5].high], [16.8, 23.0], 0.1)
 
   expect arima.build(falling, steps: 6).forecasts[5].value.is_near(-67.4, 0.1)
+}
+
+test "a series that quickens isn't forecast to quicken for good" {
+  report = arima.build(quickening, steps: 1, scale: :log)
+  expect report.model.mean is none and report.model.order == Order { p: 1, d: 2, q: 0 }
+  expect report.model.aicc.is_near(-54.72, 0.01) and not report.checks.looks_like_noise
+  expect all_near(figures(report.forecasts[0])[..3], [470.9, 460.3, 481.7], 0.1)
 }
 
 fn expect_exact_doubling(report: arima.Report, expected: [F64]) {

@@ -1,5 +1,5 @@
 import arima { Forecast, Order }
-import ../samples { all_near, days, hormone, passengers, seasonal_order, users }
+import ../samples { all_near, days, hormone, passengers, quickening, seasonal_order, users }
 
 const mean_only = Order { p: 0, d: 0, q: 0 }
 
@@ -41,6 +41,22 @@ test "a fit is that of the logarithms, with each forecast converted back" {
     low: logs.low.exp(),
     high: logs.high.exp(),
   })
+}
+
+const twice_differenced = Order { p: 0, d: 2, q: 0 }
+
+test "two differences leave no mean on the log scale, though they do on the original" {
+  model = arima.fit(quickening, twice_differenced, :log)
+  forecasts = model.forecast(12)
+  expect model.mean is none
+  expect forecasts[0].value.is_near(464.7, 0.1) and forecasts[11].value.is_near(5064.0, 1.0)
+
+  expect arima.fit(quickening, twice_differenced).mean is some(mean) and mean.is_near(7.10, 0.01)
+}
+
+test "an exact fit keeps its mean" {
+  model = arima.fit([1, 2, 8, 64, 1024, 32768], twice_differenced, :log)
+  expect model.aicc == -F64.infinity() and model.mean is some(mean) and mean.is_near(0.693, 1e-3)
 }
 
 test "a fit refuses the first bad value" {
