@@ -51,6 +51,10 @@ pub type Model {
   claim @last_seasons.size == @order.seasonal_d
   claim @residuals.size >= @order.p + @order.q + @order.seasonal_p + @order.seasonal_q + 4
   claim if @order.d == 0 and @order.seasonal_d == 0 { @mean is not none }
+  // With a mean, the forecasts would change by a larger percentage at every step.
+  claim if @scale is :log and @order.d + @order.seasonal_d >= 2 {
+    @mean is none or @aicc == -F64.infinity()
+  }
 
 // Whether every root of each polynomial is further than 1.01 from the origin. The seasonal ones are
 // counted in whole seasons.

@@ -1,5 +1,5 @@
 import arima { Forecast, Order }
-import ../samples { all_near, days, hormone, passengers, quickening, seasonal_order, users }
+import ../samples { all_near, days, hormone, noise, passengers, quickening, seasonal_order, users }
 
 const mean_only = Order { p: 0, d: 0, q: 0 }
 
@@ -57,6 +57,14 @@ test "two differences leave no mean on the log scale, though they do on the orig
 test "an exact fit keeps its mean" {
   model = arima.fit([1, 2, 8, 64, 1024, 32768], twice_differenced, :log)
   expect model.aicc == -F64.infinity() and model.mean is some(mean) and mean.is_near(0.693, 1e-3)
+}
+
+test "however a series quickens or slows, its forecasts settle to a steady percentage" {
+  (p, d, curve) = (each(0, 1), each(1, 2), each(-0.002, 0.0005, 0.002))
+  shocks = noise(seed: each(0..5), size: 16)
+  series = List.filled_by(16, at => 100.0 * (curve * F64(at * at) + 0.0005 * shocks[at]).exp())
+  values = arima.fit(series, Order { p, d, q: 0 }, :log).forecast(300, 0.5).map(each => each.value)
+  expect (values[299] / values[298]).is_near(values[298] / values[297], 1e-4)
 }
 
 test "a fit refuses the first bad value" {
