@@ -58,11 +58,11 @@
 - The checks flag the largest residual in size if it's over ten times the median size, which for an
   even count is halfway between the middle two. That goes by the model's residuals as they stand, so
   their rounding can settle a tie, or a ratio of just ten.
-- With no difference of either kind, a model always has a mean. With a seasonal difference and any
-  second one, it has none, unless it's an exact fit. Otherwise the order's one fit finds the best
-  coefficients with a mean and without, and keeps the stable choice with the lower AICc. If only the
-  one without is stable, and a mean would still lower its AICc, the order is refused, so that a trend
-  isn't lost.
+- With no difference of either kind, a model always has a mean. With two or more, it has none if one
+  is seasonal or it's on the log scale, unless it's an exact fit. Otherwise the order's one fit finds
+  the best coefficients with a mean and without, and keeps the stable choice with the lower AICc. If
+  only the one without is stable, and a mean would still lower its AICc, the order is refused, so that
+  a trend isn't lost.
 - The search starts from (p, q) = (0, 0), (1, 0), (0, 1) and (2, 2), or as near that as the limits
   allow, with P = Q = 0, and then from (p, q)(P, Q) = (1, 0)(1, 0) and (0, 1)(0, 1) where they're
   allowed. It moves to the best neighbor until none is better. The neighbors are a step of up to one

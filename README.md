@@ -68,8 +68,9 @@ more difference is then worth trying. Compare the two by their errors, since AIC
 across amounts of differencing. Exponential growth needs the log scale, since its best fit is
 otherwise unstable. A perfect cycle can't be modeled well, unless you give its period.
 
-**A model with d of 2 or more and D = 0 may have a mean,** and its forecasts then follow a curve for
-good. For d = 2, that's a parabola. Look at `model.mean` before you trust them far ahead.
+**On the original scale, a model with d of 2 or more and D = 0 may have a mean,** and its forecasts
+then follow a curve for good. For d = 2, that's a parabola. Look at `model.mean` before you trust them
+far ahead.
 
 **A fit can stop at a local maximum of the likelihood,** since it climbs from one start, and nothing
 in the report says so. In trials, about one fit in sixty was less likely than the same order with
@@ -187,6 +188,10 @@ error, and its interval reaches further up than down.
 **Scores on the two scales can't be compared,** since an AICc or a likelihood of the logarithms is of
 different numbers. To choose a scale, hold back the last values, and see which forecasts them better.
 
+**A series that starts near 0 suits this scale badly, and can overflow soon.** A running total is one.
+Its first steps are huge percentages and its later ones are small, so its forecasts can be far out,
+and its intervals can be absurdly wide within a few steps.
+
 **A value of 0 or less is refused** as `:not_positive`, with its index. Of several bad values,
 including NaN and infinity, the first is reported. A `match` that lists every `Problem` needs that
 case too. Far ahead, the top of an interval can grow too large for a float, and the call is then
@@ -223,8 +228,8 @@ The report:
 - The forecasts and the checks are the chosen model's own, for the steps and the confidence that you
   asked for. Their values are only tested.
 - A model has p, q, P and Q coefficients and a residual for each differenced value. With no difference
-  of either kind it has a mean. With a seasonal difference and any second one it has none, unless it's
-  an exact fit.
+  of either kind it has a mean. With two or more, it has none if one is seasonal or it's on the log
+  scale, unless it's an exact fit.
 - The drift test passes a KPSS statistic of up to 0.463.
 - The errors look like noise just when their Ljung-Box p-value is 0.05 or more. That test takes one lag
   for each five residuals, up to 24 or 2m, whichever is more, and at least three more lags than there

@@ -99,7 +99,7 @@ pub fn fit(series: Differenced, order: Order) -> Model fails Problem {
     == any estimate(_, _, _) returned some(best) { not best.partials.process().is_stable() }
 
   values = series.standardized()
-  found = estimate(values, order, mean_rule(order)) else fail :not_converged
+  found = estimate(values, order, mean_rule(order, series.scale)) else fail :not_converged
   process = found.partials.process()
   if not process.is_stable() { fail :unstable }
 
@@ -135,12 +135,12 @@ pub fn fit(series: Differenced, order: Order) -> Model fails Problem {
   model
 }
 
-fn mean_rule(order: Order) -> MeanRule {
+fn mean_rule(order: Order, scale: Scale) -> MeanRule {
   differences = order.d + order.seasonal_d
 
   // Without differencing, a model with no mean would depend on where the scale has its zero.
   if differences == 0 { return :required }
-  if order.seasonal_d > 0 and differences > 1 { :unwanted } else { :if_better }
+  if differences > 1 and (order.seasonal_d > 0 or scale is :log) { :unwanted } else { :if_better }
 }
 
 // Tests the residuals for autocorrelation that the model has left unexplained, and for a wild one.
