@@ -1,5 +1,5 @@
 // Asks for the log scale for series that go on exactly without it.
-import arima { Report }
+import arima { Limits, Report }
 import ../samples { seasonal_order }
 
 const rising: List<F64> = [10, 22, 19, 11, 18, 30, 27, 19, 26, 38, 35, 27, 34, 46]
@@ -39,4 +39,76 @@ test "a line with a bad value is still refused" {
 
 test "a named order stays on the log scale" {
   expect arima.fit(rising, seasonal_order((0, 0, 0), (0, 1, 0), 4), :log).scale == :log
+}
+
+type Pattern = List<u8> where 2 <= it.size <= 13
+
+test "any pattern goes on exactly, unless its line falls" (pattern: Pattern, slope: u8) {
+  period = pattern.size
+  series = List.filled_by(6 * period, at => F64(1 + Int(slope) * at + pattern[at % period]))
+  for size in max(2 * period, period + 4)..=4 * period {
+    report = arima.build(series[..size], steps: 2 * period, period: period, scale: :log)
+    expect_exactly(report, series[size..size + 2 * period])
+  }
+}
+
+// Compares a build with the same one on the original scale, and returns its model's scale.
+fn expect_right_scale(series: [F64], limits: Limits, period: Int) -> arima.Scale {
+  report = arima.build(series, 1, limits, 0.5, period, :log)
+  plain = arima.build(series, 1, limits, 0.5, period)
+  if plain.model.aicc == -F64.infinity()
+      and plain.model.order.d + plain.model.order.seasonal_d <= 1
+      and (plain.model.mean else 0.0) >= 0.0 {
+    expect report == plain
+    expect report.model.forecast(1000).all(each => 0.0 < each.low == each.high)
+  } else {
+    expect report.model.scale == :log
+  }
+
+  named = arima.fit(series, report.model.order, report.model.scale)
+  expect named == report.model and named.forecast(1, 0.5) == report.forecasts
+  report.model.scale
+}
+
+type Trend = level | rise | fall | curve | late_jump
+
+fn Trend.at(self, time: Int) -> Int {
+  match self {
+    :level => 1
+    :rise => 1 + 3 * time
+    :fall => 20 - time
+    :curve => 1 + time * time
+    :late_jump => 1 + time + time / 13
+  }
+}
+
+// A short line can test as steady, and a limit can forbid the difference that would be exact.
+test "the report is the original scale's just when that's exact, and neither curves nor falls" {
+  (period, max_d, max_seasonal_d) = (each(1, 3, 4), each(0..=2), each(0, 1))
+  limits = Limits {
+    max_p: 1,
+    max_d,
+    max_q: 0,
+    max_seasonal_p: 0,
+    max_seasonal_d,
+    max_seasonal_q: 0,
+  }
+
+  var scales = Set<arima.Scale>()
+  for trend in Trend.all {
+    for (height, unit) in [(0, 1.0), (0, 0.1), (90, 1.0), (90, 0.1), (90, 1e-300), (0, 1e200)] {
+      series = List.filled_by(14, at => unit * F64(trend.at(at) + height * (at % 4)))
+      for size in 4..=14 {
+        scales.add(expect_right_scale(series[..size], limits, period))
+      }
+    }
+  }
+
+  expect scales.size == 2
+}
+
+test "a rising pattern is refused for a 0 at any place in its season" {
+  at = each(0..4)
+  series = List.filled_by(12, time => F64(time / 4 + Int(time % 4 != at)))
+  expect arima.build(series, 1, period: 4, scale: :log) fails :not_positive(bad) and bad == at
 }
