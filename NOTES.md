@@ -1,10 +1,9 @@
 # Notes
 
 ## Open questions about the spec
-- Is rule 9 about the logarithms, on the log scale? I took it to be, since that scale is asked for
-  in order to get other answers. So a pattern that grows by a steady percentage goes on just so, and
-  one on a straight line doesn't. Logarithms are rounded, so a 10 can come back as
-  10.000000000000002.
+- If I ask for the log scale, and my exact rising line passes the largest float within my steps, is it
+  refused? I took it to be, as it is without the log scale. Falling back on logarithms would make the
+  model depend on the number of steps.
 
 ## Rules that must always hold
 1. Models that differ in either kind of differencing, or in scale, are never compared by likelihood.
@@ -16,18 +15,22 @@
 5. The model that I get is within my limits, and no stable model that was tried scored better.
 6. Forecasts are in my series' own units, on either scale, and are never NaN or infinite.
 7. Looking further never gives me a model with a higher AICc than the search already had.
-8. `fit` with the chosen order, on the same scale, gives me the very model and forecasts that `build`
-   did.
+8. `fit` with the chosen order, on the model's own scale, gives me the very model and forecasts that
+   `build` did.
 9. With default limits and a period over 1, three or more periods of an exactly repeating pattern,
    on a level or a straight line, are forecast to go on just so, wherever in the season they stop.
-   Unless its values are whole numbers, that's to within their rounding. On the log scale, all this
-   is said of its logarithms.
+   Unless its values are whole numbers, that's to within their rounding. That's about my own values,
+   whichever scale I ask for. The one exception is a falling line on the log scale.
 10. Without a period, my programs work as they did before there were seasons, with the same answers
-    and speed. Code that lists every field of a record, or every kind of refusal, may need an edit
-    when those grow.
-11. Unless I ask for the log scale, I get the same answers and speed as before there was one.
-12. On the log scale, no forecast or end of an interval is negative, and each forecast lies within
-    its interval.
+    and speed, apart from the flag for a wild value. Code that lists every field of a record, or every
+    kind of refusal, may need an edit when those grow.
+11. Unless I ask for the log scale, I get the same answers and speed as before there was one, apart
+    from that flag, and from seasons in fewer than three periods of values.
+12. When I ask for the log scale, no forecast or end of an interval is negative, however far ahead,
+    and each forecast lies within its interval. That holds whichever scale the model is on.
+13. A model is on the scale that I asked for, except in one case. If the same build without the log
+    scale would be an exact fit, with at most one difference in all, and a mean that's absent or isn't
+    negative, I get that very report. Bad values are still refused.
 
 ## Other rules
 - Period 0 is refused, and so is an order with period 1 and a P, D or Q. The types refuse them, as

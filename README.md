@@ -185,6 +185,11 @@ for the logarithms, with no correction for bias. So it's below the mean, and a s
 understates the expected total. Its standard error is the forecast times the logarithms' standard
 error, and its interval reaches further up than down.
 
+**An exact pattern on a level or a rising line stays on the original scale,** so that it goes on just
+so. If the same build without `:log` would be an exact fit, with at most one difference in all, and a
+mean that's absent or isn't negative, you get that very report. A falling line would pass 0, so it
+gets the log scale. `fit` always keeps to your scale, so give it `model.scale` to get a model again.
+
 **Scores on the two scales can't be compared,** since an AICc or a likelihood of the logarithms is of
 different numbers. To choose a scale, hold back the last values, and see which forecasts them better.
 
@@ -274,8 +279,8 @@ The rest of the floating-point work is, including that forecasts are in your ser
   and after a seasonal difference for no terms.
 - A repeating pattern, on a level or a line, is forecast to go on just so, from any length at which
   its season is measured. That's exact for whole numbers up to 2^53, and otherwise it's to within
-  rounding. On the log scale, a pattern goes on if it's level or grows by a steady percentage,
-  but only to within rounding, even for whole numbers.
+  rounding. It holds if you ask for the log scale too, unless the line falls. There a pattern that
+  grows or decays by a steady percentage also goes on, but only to within rounding.
 - On the log scale, the tests, the history, the model and the forecasts are compared with those from
   taking logarithms by hand. `fit` with the chosen order has to give the very same model and
   forecasts, and `build` and `fit` have to refuse the first bad value.

@@ -48,7 +48,8 @@ pub fn Report.is_steady(self) -> Bool { @drift_tests.any(each => each.is_steady)
 
 // Chooses a model for a series of evenly spaced values, oldest first, and forecasts the next
 // `steps`. If the series has seasons, give the `period` of one, such as 12 for months. If it
-// moves by percentages, ask for the `:log` scale.
+// moves by percentages, ask for the `:log` scale. An exact pattern on a level or a rising line
+// gets a model on the original scale even so.
 pub fn build(
   series: [F64],
   steps: Size,
@@ -78,8 +79,19 @@ pub fn build(
       and result.forecasts.all(forecast => model.has_only_numbers(forecast))
   }
 
-  // It's on the scale that was asked for, and the log scale never gives a negative number.
-  claim if succeeds { result.model.scale == scale }
+  // It's on the scale that was asked for, unless it's an exact fit that neither curves nor falls.
+  claim if succeeds and result.model.scale != scale {
+    scale is :log
+      and result.model.aicc == -F64.infinity()
+      and result.model.order.d + result.model.order.seasonal_d <= 1
+      and (result.model.mean else 0.0) >= 0.0
+  }
+
+  // Asking for the log scale never lets a bad value in or a negative number out.
+  claim if succeeds {
+    every value in series { not differencing.is_bad(value, scale) }
+  }
+
   claim if succeeds and scale is :log {
     every forecast in result.forecasts { 0.0 <= forecast.low <= forecast.value <= forecast.high }
   }
@@ -97,18 +109,20 @@ pub fn build(
   // The search went as far as the caller's limits let it.
   claim if succeeds {
     any differencing.make_steady(_, _, _, _, _) returned (steady, _) {
-      steady.is_constant()
-        or (search.has_tried_starts(result.history, steady, limits)
-          and search.has_tried_neighbors(result.history, result.model.order, steady, limits))
+      steady.scale == result.model.scale
+        and (steady.is_constant()
+          or (search.has_tried_starts(result.history, steady, limits)
+            and search.has_tried_neighbors(result.history, result.model.order, steady, limits)))
     }
   }
 
   // If the checks fail and refused orders block the way, no order of up to five terms went untried.
   claim if succeeds and not result.checks.looks_like_noise {
     any differencing.make_steady(_, _, _, _, _) returned (steady, _) {
-      steady.is_constant()
-        or not search.is_walled_off(result.history, result.model.order)
-        or search.has_tried_small_orders(result.history, steady, limits)
+      steady.scale == result.model.scale
+        and (steady.is_constant()
+          or not search.is_walled_off(result.history, result.model.order)
+          or search.has_tried_small_orders(result.history, steady, limits))
     }
   }
 
@@ -146,11 +160,20 @@ pub fn build(
   }
 
   claim before model.fit(_, tried) { model.fit(order: tried) never called }
-  claim before model.fit(differenced, _) { differencing.comes_from(differenced, series, scale) }
+  claim before model.fit(differenced, _) {
+    differencing.comes_from(differenced, series, differenced.scale)
+  }
 
-  season_test = differencing.measure_season(series, period, scale)
-  seasonal_d = min(Int(season_test?.is_seasonal else false), limits.max_seasonal_d)
-  (steady, drift_tests) = differencing.make_steady(series, limits.max_d, period, seasonal_d, scale)
+  claim if succeeds {
+    (every model.fit(differenced, _) returned _ { differenced.scale == result.model.scale })
+      and every model.fit(differenced, _) failed _ { differenced.scale == result.model.scale }
+  }
+
+  model_scale = scale_for(series, limits, period, scale)
+  season_test = differencing.measure_season(series, period, model_scale)
+  seasonal_d = seasonal_d_for(season_test, limits)
+  (steady, drift_tests) =
+    differencing.make_steady(series, limits.max_d, period, seasonal_d, model_scale)
   found = search.search(steady, limits)
   Report {
     model: found.best,
@@ -160,6 +183,27 @@ pub fn build(
     history: found.history,
     forecasts: found.best.forecast(steps, confidence),
   }
+}
+
+// Logarithms would bend an exact line and round an exact pattern, so those stay as they are, so
+// long as they can never fall below 0. Nothing is fitted to find that out.
+fn scale_for(series: [F64], limits: Limits, period: Period, asked: Scale) -> Scale fails Problem {
+  if asked is :original or not differencing.may_have_even_steps(series, period) { return asked }
+
+  // A bad value is left for the log scale to refuse.
+  if not series.all(value => value.is_finite() and value > 0.0) { return :log }
+
+  seasonal_d = seasonal_d_for(differencing.measure_season(series, period, :original), limits)
+  (steady, _) = differencing.make_steady(series, limits.max_d, period, seasonal_d) catch :overflow {
+    return :log
+  }
+
+  is_straight = steady.is_constant() and steady.d() + seasonal_d <= 1
+  if is_straight and steady.standardized().center >= 0.0 { :original } else { :log }
+}
+
+fn seasonal_d_for(season_test: SeasonTest?, limits: Limits) -> Size {
+  min(Int(season_test?.is_seasonal else false), limits.max_seasonal_d)
 }
 
 // Fits the one order that you name, to the series or its logarithms. It fails with `:unstable` or

@@ -127,3 +127,16 @@ test "on the log scale, the first value that has no finite logarithm is refused"
   expect Differenced([1.0, low, odd, 4.0]) fails :not_finite(2)
   expect Differenced([5e-324, F64.max_value(), 1.0, 0.5], scale: :log).values.size == 4
 }
+
+test "the quick test passes whatever one difference or none makes constant" (gaps: [u8; 7]) {
+  for (slope, height) in [(0.0, 0.0), (0.0625, 0.0), (0.0625, 0.125)] {
+    series = List.filled_by(7, at => {
+      1.25 + slope * F64(at) + height * F64(at % 3) + F64(gaps[at] % 5) * F64.epsilon()
+    })
+
+    results = [Differenced(series), difference(series, 1), difference(series, 0, 3, seasonal_d: 1)]
+    if results.any(each => each.is_constant()) { expect may_have_even_steps(series, 3) }
+  }
+}
+
+expect not may_have_even_steps(summed(noise(seed: 1, size: 20)), 3)

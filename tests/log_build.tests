@@ -117,7 +117,7 @@ test "the tests, the search and the checks are those of the logarithms" {
 fn expect_rules(report: arima.Report, series: [F64]) {
   expect report.forecasts.all(each => 0.0 <= each.low <= each.value <= each.high)
 
-  named = arima.fit(series, report.model.order, :log)
+  named = arima.fit(series, report.model.order, report.model.scale)
   expect named == report.model and named.forecast(3) == report.forecasts
 }
 

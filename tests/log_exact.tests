@@ -112,3 +112,10 @@ test "a rising pattern is refused for a 0 at any place in its season" {
   series = List.filled_by(12, time => F64(time / 4 + Int(time % 4 != at)))
   expect arima.build(series, 1, period: 4, scale: :log) fails :not_positive(bad) and bad == at
 }
+
+test "differences that overflow on the original scale don't get a series refused on the log scale" {
+  shape = counting(1, 17) + List.filled(40, 17.0) + [13.0, 17.0, 1.0]
+  (series, period) = (shape.map(value => 1e307 * value), each(1, 100))
+  expect arima.build(series, steps: 0, period: period) fails :overflow
+  expect arima.build(series, steps: 0, period: period, scale: :log).model.scale == :log
+}
