@@ -222,9 +222,14 @@ The search:
 - `build` never loops forever.
 
 The report:
-- Every fit is of your own series, or on the log scale its logarithms, differenced D times by season
-  and then d times. `model.scale` is the scale that you asked for.
-- On the log scale, each forecast lies within its interval. On the original scale that's only tested.
+- Every fit is of your own series, or its logarithms if `model.scale` is `:log`, differenced D times by
+  season and then d times.
+- `model.scale` is the scale that you asked for, with one exception. Asked for the log scale, `build`
+  may give an exact fit on the original one, with at most one difference and no negative mean. That
+  model never has a negative forecast or end of an interval, however far ahead. It's only tested that
+  you get it whenever you should, and that its report is the same as without `:log`.
+- If you ask `build` for the log scale, a series with a value of 0 or less never gets a model.
+- If you ask for the log scale, each forecast lies within its interval. Otherwise that's only tested.
 - `build` reports a season's strength just when the period is over 1 and there are both 2m and m + 4
   values. D is 1 if your limit allows and that strength is over 0.5, or over 0.9 with fewer than 3m
   values. Otherwise it's 0. Working out the strength is only tested.
@@ -254,7 +259,7 @@ Whole numbers:
 given. It's only tested that the season's strength and the drift tests are of the right values, such
 as the logarithms, and that the report gives the drift test's own verdicts. Outside `whole`, the proofs
 are about calls that succeed, so it's only tested that a good series gets a model, and that an order
-which suits it isn't refused. Nor do they rule out a panic there: about 45 run-time checks remain,
+which suits it isn't refused. Nor do they rule out a panic there: about 50 run-time checks remain,
 mostly on the sizes of internal lists, and a bug could fail one.
 
 ## What's checked on every call
@@ -263,8 +268,8 @@ It's proved that these checks can't be skipped.
   beyond 1.01. That this test is right is only tested, on polynomials with known roots, and against a
   second way of counting the roots of fitted models with no season.
 - A model whose mean, noise or residuals are NaN or infinite is refused, and so is such a forecast.
-- On the log scale, no forecast or end of an interval is negative. The prover can't follow `exp`, so
-  its sign is checked, and a negative one would panic.
+- A model on the log scale has no negative forecast or end of an interval. The prover can't follow
+  `exp`, so its sign is checked, and a negative one would panic.
 
 ## What's only tested
 The rest of the floating-point work is, including that forecasts are in your series' own units.
@@ -282,8 +287,9 @@ The rest of the floating-point work is, including that forecasts are in your ser
   rounding. It holds if you ask for the log scale too, unless the line falls. There a pattern that
   grows or decays by a steady percentage also goes on, but only to within rounding.
 - On the log scale, the tests, the history, the model and the forecasts are compared with those from
-  taking logarithms by hand. `fit` with the chosen order has to give the very same model and
-  forecasts, and `build` and `fit` have to refuse the first bad value.
+  taking logarithms by hand, for series where the rules for a mean agree. `fit` with the chosen order,
+  on the model's own scale, has to give the very same model and forecasts, and `build` and `fit` have
+  to refuse the first bad value.
 - The search's history is compared with that of a plain search, which calls `fit`. That includes
   short, noisy waves, hemmed in or not, and seasonal searches. `fit` with the chosen order has to
   give the very same model.

@@ -92,6 +92,7 @@ pub fn build(
     every value in series { not differencing.is_bad(value, scale) }
   }
 
+  claim if succeeds and scale is :log { model.is_never_negative(result.model) }
   claim if succeeds and scale is :log {
     every forecast in result.forecasts { 0.0 <= forecast.low <= forecast.value <= forecast.high }
   }
@@ -160,13 +161,16 @@ pub fn build(
   }
 
   claim before model.fit(_, tried) { model.fit(order: tried) never called }
+
+  // Every fit is of the caller's own series, on the model's scale.
   claim before model.fit(differenced, _) {
-    differencing.comes_from(differenced, series, differenced.scale)
+    any scale_for(_, _, _, _) returned chosen {
+      differencing.comes_from(differenced, series, chosen)
+    }
   }
 
   claim if succeeds {
-    (every model.fit(differenced, _) returned _ { differenced.scale == result.model.scale })
-      and every model.fit(differenced, _) failed _ { differenced.scale == result.model.scale }
+    every scale_for(_, _, _, _) returned chosen { chosen == result.model.scale }
   }
 
   model_scale = scale_for(series, limits, period, scale)
@@ -174,6 +178,11 @@ pub fn build(
   seasonal_d = seasonal_d_for(season_test, limits)
   (steady, drift_tests) =
     differencing.make_steady(series, limits.max_d, period, seasonal_d, model_scale)
+  prove if model_scale != scale {
+    differencing.has_no_negatives(steady.ends)
+      and every last in steady.last_seasons { differencing.has_no_negatives(last) }
+  }
+
   found = search.search(steady, limits)
   Report {
     model: found.best,

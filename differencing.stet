@@ -148,6 +148,8 @@ fn has_even_steps(series: [F64], lag: Period, tolerance: F64) -> Bool {
 // Returns the values in standard units, with no deviations if rounding explains them all, and no
 // center if it explains that too.
 pub fn Differenced.standardized(self) -> Standard {
+  claim not (result.unit < 0.0) and if @is_constant() { result.is_constant() }
+
   var standard = standardize(@values)
   if @is_constant() {
     standard.deviations.fill(0.0)
@@ -227,6 +229,9 @@ pub fn make_steady(
   }
 
   claim if succeeds { comes_from(result.0, series, scale) }
+  claim if succeeds {
+    every value in series { not is_bad(value, scale) }
+  }
 
   // It never differences a series that tested as steady, and stops early only for want of values.
   claim if succeeds {
@@ -259,6 +264,7 @@ pub fn make_steady(
 // Turns future values of a differenced series into those of the original, given its `ends`.
 pub fn undo(ends: [F64], future: [F64]) -> List<F64> {
   claim result.size == future.size
+  claim if has_no_negatives(ends) and has_no_negatives(future) { has_no_negatives(result) }
 
   var values = copy future
   for _, end in reverse ends {
@@ -275,6 +281,10 @@ pub fn undo(ends: [F64], future: [F64]) -> List<F64> {
 // Does the same for the seasonal passes, once the ordinary ones have been undone.
 pub fn undo_seasons(last_seasons: [List<F64>], future: [F64]) -> List<F64> {
   claim result.size == future.size
+  claim if has_no_negatives(future)
+      and (every season in last_seasons { has_no_negatives(season) }) {
+    has_no_negatives(result)
+  }
 
   var values = copy future
   for _, season in reverse last_seasons {
@@ -288,6 +298,10 @@ pub fn undo_seasons(last_seasons: [List<F64>], future: [F64]) -> List<F64> {
 
 pub spec fn is_bad(value: F64, scale: Scale) -> Bool {
   not value.is_finite() or (scale is :log and not (value > 0.0))
+}
+
+pub spec fn has_no_negatives(values: [F64]) -> Bool {
+  every value in values { not (value < 0.0) }
 }
 
 spec fn on_scale(series: [F64], scale: Scale) -> [F64] {

@@ -1,8 +1,8 @@
 // A fitted ARIMA model. Only this module can make one.
 import ./arma/estimate { MeanRule, estimate }
 import ./arma/filter { filter }
-import ./arma/process { Process, is_invertible, is_stationary, next_value }
-import ./differencing { Differenced, undo, undo_seasons }
+import ./arma/process { Process, is_invertible, is_silent, is_stationary, next_value }
+import ./differencing { Differenced, has_no_negatives, undo, undo_seasons }
 import ./order { Order }
 import ./problem { Problem }
 import ./scale { Scale }
@@ -87,6 +87,8 @@ pub fn fit(series: Differenced, order: Order) -> Model fails Problem {
     result.mean is none or series.standardized().is_constant()
   }
 
+  claim if succeeds and series.is_constant() { is_exact_fit_of(result, series) }
+
   claim if succeeds and result.mean is some(mean) { mean.is_finite() }
   claim if succeeds {
     result.noise_deviation.is_finite()
@@ -107,7 +109,8 @@ pub fn fit(series: Differenced, order: Order) -> Model fails Problem {
   filtered = filter(found.partials, values.deviations.map(deviation => deviation - shift))
   size = series.values.size
   freedom = size - order.coefficient_count() - Int(found.shift is not none)
-  deviation = (filtered.residuals.sum(residual => residual * residual) / F64(freedom)).sqrt()
+  deviation = deviation_of(filtered.residuals, freedom)
+  prove if series.is_constant() { is_silent(filtered.residuals) and is_silent(filtered.ahead) }
 
   // Going back to the series' units divides the density of each value by the unit.
   rescaling = F64(size) * values.unit.ln()
@@ -132,7 +135,25 @@ pub fn fit(series: Differenced, order: Order) -> Model fails Problem {
     and model.noise_deviation.is_finite()
     and model.residuals.all(residual => residual.is_finite())
   if not is_finite { fail :overflow }
+  prove every at, residual in filtered.residuals {
+    model.residuals[at].is_finite() and not residual.is_nan()
+  }
+
+  prove if series.is_constant() { filtered.residuals.all(residual => residual == 0.0) }
+  prove if series.is_constant() {
+    every prediction in filtered.ahead {
+      (values.unit * prediction) == 0.0 or (values.unit * prediction).is_nan()
+    }
+  }
+
+  prove if series.is_constant() { is_silent(model.ahead) }
   model
+}
+
+fn deviation_of(residuals: [F64], freedom: Int) -> F64 {
+  claim if residuals.all(residual => residual == 0.0) { result == 0.0 or result.is_nan() }
+
+  (residuals.sum(residual => residual * residual) / F64(freedom)).sqrt()
 }
 
 fn mean_rule(order: Order, scale: Scale) -> MeanRule {
@@ -165,6 +186,15 @@ pub fn Forecast.is_finite(self) -> Bool {
   @value.is_finite() and @standard_error.is_finite() and @low.is_finite() and @high.is_finite()
 }
 
+fn with_interval(value: F64, standard_error: F64, half_width: F64) -> Forecast {
+  claim if has_only_numbers(result) and standard_error == 0.0 and not (value < 0.0) {
+    0.0 <= result.low <= result.value <= result.high
+  }
+
+  margin = half_width * standard_error
+  Forecast { value, standard_error, low: value - margin, high: value + margin }
+}
+
 // The prover can't see into `exp`, so this is checked as the program runs.
 type PowerOfE = F64 where not (it < 0.0)
 
@@ -192,15 +222,21 @@ pub fn Model.forecast(self, steps: Size, confidence: Confidence = 0.95) -> List<
     result.size == steps and result.all(forecast => has_only_numbers(forecast))
   }
 
-  claim if succeeds and @scale is :log {
+  claim if succeeds and is_never_negative(self) {
     every forecast in result { 0.0 <= forecast.low <= forecast.value <= forecast.high }
   }
 
   process = @process().expanded()
   var centered = copy @ahead.first_items(steps)
-  for _ in centered.size..steps { centered.push(next_value(process.ar, centered)) }
+  for _ in centered.size..steps {
+    invariant if is_silent(@ahead) { is_silent(centered) }
+
+    centered.push(next_value(process.ar, centered))
+  }
+
   changes = centered.map(value => value + (@mean else 0.0))
   values = undo_seasons(@last_seasons, undo(@ends, changes))
+  prove if is_never_negative(self) and @scale is :original { has_no_negatives(values) }
 
   // A shock's effect adds up through the differencing just as the values do, but from nothing.
   effects = undo_seasons(
@@ -211,11 +247,21 @@ pub fn Model.forecast(self, steps: Size, confidence: Confidence = 0.95) -> List<
   half_width = normal_half_width(confidence)
   var forecasts = List<Forecast>(), standard_error = 0.0
   for step, value in values {
+    invariant if @scale is :original and @noise_deviation == 0.0 { standard_error == 0.0 }
+    invariant if is_never_negative(self) {
+      every earlier in forecasts { 0.0 <= earlier.low <= earlier.value <= earlier.high }
+    }
+
+    proof hypot_of_zeros(standard_error, @noise_deviation * effects[step])
     standard_error = standard_error.hypot(@noise_deviation * effects[step])
-    margin = half_width * standard_error
-    var forecast = Forecast { value, standard_error, low: value - margin, high: value + margin }
+    var forecast = with_interval(value, standard_error, half_width)
     if @scale is :log { forecast = forecast.exponentiated() }
     if not forecast.is_finite() { fail :overflow }
+    prove if is_never_negative(self) and @scale is :original {
+      standard_error == 0.0 and not (value < 0.0)
+    }
+
+    prove if is_never_negative(self) { 0.0 <= forecast.low <= forecast.value <= forecast.high }
     forecasts.push(forecast)
   }
 
@@ -228,6 +274,36 @@ pub spec fn has_only_numbers(forecast: Forecast) -> Bool {
     and forecast.standard_error.is_finite()
     and forecast.low.is_finite()
     and forecast.high.is_finite()
+}
+
+// Its forecasts are powers of e, or else they only add a mean of 0 or more to values above 0.
+pub spec fn is_never_negative(model: Model) -> Bool {
+  model.scale is :log
+    or (has_no_noise(model)
+      and (model.mean else 0.0) >= 0.0
+      and has_no_negatives(model.ends)
+      and every season in model.last_seasons { has_no_negatives(season) })
+}
+
+pub spec fn is_exact_fit_of(model: Model, series: Differenced) -> Bool {
+  model.aicc == -F64.infinity()
+    and has_no_noise(model)
+    and identical(model.ends, series.ends)
+    and identical(model.last_seasons, series.last_seasons)
+    and if series.standardized().center >= 0.0 { (model.mean else 0.0) >= 0.0 }
+}
+
+spec fn has_no_noise(model: Model) -> Bool {
+  model.noise_deviation == 0.0 and is_silent(model.ahead)
+}
+
+// The prover can't see into `hypot`, but it can work out these four cases.
+proof fn hypot_of_zeros(a: F64, b: F64) {
+  claim if a == 0.0 and b == 0.0 { a.hypot(b) == 0.0 }
+  claim if a == 0.0 and b.is_nan() { not a.hypot(b).is_finite() }
+
+  prove F64(0).hypot(0.0) == 0.0 and F64(0).hypot(-0.0) == 0.0
+  prove (-F64(0)).hypot(0.0) == 0.0 and (-F64(0)).hypot(-0.0) == 0.0
 }
 
 pub spec fn is_differenced_for(series: Differenced, order: Order) -> Bool {

@@ -25,6 +25,12 @@ pub fn estimate(values: Standard, order: Order, mean_rule: MeanRule) -> Estimate
     found.shift is none or values.is_constant()
   }
 
+  claim if values.is_constant() {
+    result is some(found)
+      and found.aicc == -F64.infinity()
+      and (found.shift else values.center) == 0.0
+  }
+
   // A constant series has no noise, so its mean fits it exactly. One of zeros needs no mean.
   if values.is_constant() {
     return Estimate {

@@ -5,7 +5,7 @@
 // lag. It follows the change in the state's covariance, which has rank one, and not the matrix
 // itself (Mélard, 1984), so a step takes time in proportion to that lag and not to its square.
 import math
-import ./process { Partials, next_value }
+import ./process { Partials, is_silent, next_value }
 
 // The gain moves by the square of `change`, so below this it no longer moves in an F64.
 const settled_change = 1e-20
@@ -101,6 +101,9 @@ pub data Filtered { residuals: List<F64>, ahead: List<F64> }
 
 // The values have to have had their mean taken off.
 pub fn filter(partials: Partials, values: [F64]) -> Filtered {
+  claim result.residuals.size == values.size
+  claim if is_silent(values) { is_silent(result.residuals) and is_silent(result.ahead) }
+
   var gain = Gain(partials), residuals = List<F64>()
   var ahead = List.filled(gain.change.size, 0.0)
   for value in values {

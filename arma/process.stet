@@ -84,6 +84,8 @@ pub fn Expanded.shock_weights(self, count: Size) -> List<F64> {
 
 // Returns what an autoregression expects after `past`, taking everything before that to be 0.
 pub fn next_value(ar: [F64], past: [F64]) -> F64 {
+  claim if is_silent(past) { result == 0.0 or result.is_nan() }
+
   var total = 0.0
   for at in 0..min(ar.size, past.size) { total += ar[at] * past[past.size - 1 - at] }
   total
@@ -200,3 +202,8 @@ fn without_last_lag(ar: [F64]) -> List<F64> {
 }
 
 fn negated(values: [F64]) -> List<F64> { values.map(value => -value) }
+
+// The values are all 0. NaN is let in, so that this survives being multiplied by anything.
+pub spec fn is_silent(values: [F64]) -> Bool {
+  every value in values { value == 0.0 or value.is_nan() }
+}
