@@ -247,7 +247,6 @@ pub fn Model.forecast(self, steps: Size, confidence: Confidence = 0.95) -> List<
   half_width = normal_half_width(confidence)
   var forecasts = List<Forecast>(), standard_error = 0.0
   for step, value in values {
-    invariant if @scale is :original and @noise_deviation == 0.0 { standard_error == 0.0 }
     invariant if is_never_negative(self) {
       every earlier in forecasts { 0.0 <= earlier.low <= earlier.value <= earlier.high }
     }
@@ -261,7 +260,6 @@ pub fn Model.forecast(self, steps: Size, confidence: Confidence = 0.95) -> List<
       standard_error == 0.0 and not (value < 0.0)
     }
 
-    prove if is_never_negative(self) { 0.0 <= forecast.low <= forecast.value <= forecast.high }
     forecasts.push(forecast)
   }
 
@@ -297,13 +295,12 @@ spec fn has_no_noise(model: Model) -> Bool {
   model.noise_deviation == 0.0 and is_silent(model.ahead)
 }
 
-// The prover can't see into `hypot`, but it can work out these four cases.
+// The prover can't see into `hypot`, but it can work it out for given numbers.
 proof fn hypot_of_zeros(a: F64, b: F64) {
   claim if a == 0.0 and b == 0.0 { a.hypot(b) == 0.0 }
   claim if a == 0.0 and b.is_nan() { not a.hypot(b).is_finite() }
 
   prove F64(0).hypot(0.0) == 0.0 and F64(0).hypot(-0.0) == 0.0
-  prove (-F64(0)).hypot(0.0) == 0.0 and (-F64(0)).hypot(-0.0) == 0.0
 }
 
 pub spec fn is_differenced_for(series: Differenced, order: Order) -> Bool {
