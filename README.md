@@ -50,7 +50,8 @@ pass. If the largest residual in size is over ten times the residuals' median si
 in your series, and otherwise it's none. It changes no model and no other verdict. **The mistake may
 lie earlier than that index,** since a value also feeds the predictions after it, and the first
 d + mD values have no residual of their own. **A true value can be flagged too,** such as a December
-that has only been seen once, or any change in a series that mostly stands still.
+that has only been seen once, or any change in a series that mostly stands still. A pattern that
+lists every field of `NoiseChecks` has to name this one too, or end with `..`.
 
 **A search that's hemmed in looks further, and takes longer.** It's hemmed in if it ends at an order
 (p, q) whose errors don't look like noise, and each of (p + 1, q), (p, q + 1) and (p + 1, q + 1) was

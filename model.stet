@@ -135,6 +135,8 @@ pub fn fit(series: Differenced, order: Order) -> Model fails Problem {
     and model.noise_deviation.is_finite()
     and model.residuals.all(residual => residual.is_finite())
   if not is_finite { fail :overflow }
+
+  // A NaN would have been refused, so an exact fit's residuals are all 0, and so is its noise.
   prove every at, residual in filtered.residuals {
     model.residuals[at].is_finite() and not residual.is_nan()
   }
