@@ -1,6 +1,6 @@
 // Asks for the log scale for series that go on exactly without it.
 import arima { Limits, Report }
-import ../samples { seasonal_order }
+import ../samples { all_near, seasonal_order }
 
 const rising: List<F64> = [10, 22, 19, 11, 18, 30, 27, 19, 26, 38, 35, 27, 34, 46]
 
@@ -118,4 +118,31 @@ test "differences that overflow on the original scale don't get a series refused
   (series, period) = (shape.map(value => 1e307 * value), each(1, 100))
   expect arima.build(series, steps: 0, period: period) fails :overflow
   expect arima.build(series, steps: 0, period: period, scale: :log).model.scale == :log
+}
+
+test "an exact line that passes the largest float is refused, and doesn't fall back on logarithms" {
+  unit = F64(2).powi(1020)
+  series = counting(1, 10).map(count => unit * count)
+  expected = counting(11, 15).map(count => unit * count)
+  expect_exactly(arima.build(series, steps: 5, scale: :log), expected)
+  expect arima.build(series, steps: 6, scale: :log) fails :overflow
+}
+
+test "a line so short that it tests as steady stays on the log scale" {
+  Report { model, forecasts, .. } = arima.build([10, 20, 30, 40], steps: 1, scale: :log)
+  expect "{model.order}" == "ARIMA(0,0,0)" and model.scale == :log
+  next = forecasts[0]
+  expect all_near([next.value, next.low, next.high], [22.13, 6.81, 71.91], 0.01)
+
+  longer = arima.build([10, 20, 30, 40, 50], steps: 1, scale: :log)
+  expect "{longer.model.order}" == "ARIMA(0,1,0)"
+  expect_exactly(longer, [60])
+}
+
+test "so do the squares, which are only exact after two differences" {
+  report = arima.build(counting(1, 12).map(count => count * count), steps: 1, scale: :log)
+  model = report.model
+  expect "{model.order}" == "ARIMA(1,2,0)" and model.scale == :log and model.mean is none
+  expect model.aicc.is_near(-6.27, 0.01) and report.forecasts[0].value.is_near(168.7, 0.1)
+  expect not report.is_steady() and report.checks.wild_index == 3
 }

@@ -95,3 +95,12 @@ test "a forecast that's too small for a float is 0" {
   expect 0.0 < forecasts[0].low < forecasts[0].value < forecasts[0].high
   expect forecasts[3] == Forecast { value: 0.0, standard_error: 0.0, low: 0.0, high: 0.0 }
 }
+
+test "three differences leave no mean on the log scale either" {
+  logged = arima.fit(quickening, Order { p: 0, d: 3, q: 0 }, :log)
+  expect logged.mean is none and logged.forecast(1)[0].value.is_near(471.9, 0.1)
+
+  plain = arima.fit(quickening, Order { p: 0, d: 3, q: 0 })
+  expect plain.mean is some(mean) and mean.is_near(1.667, 1e-3)
+  expect plain.forecast(1)[0].value.is_near(466.7, 0.1)
+}

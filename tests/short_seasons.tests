@@ -70,3 +70,23 @@ test "a regular peak comes back, wherever it falls and the series stops, on eith
     }
   }
 }
+
+test "two years show a season on the log scale too" {
+  report = arima.build(shop[..24], steps: 12, period: 12, scale: :log)
+  expect all_near(figures(report.forecasts[11]), [305.0, 293.5, 316.9], 0.1)
+  expect has_season(report, 0.9980, 1e-4) and "{report.model.order}" == "ARIMA(0,0,0)(0,1,0)[12]"
+  expect report.checks.wild_index is none
+}
+
+test "a season that the limit on D keeps out is still measured, and its peak is flagged" {
+  report = arima.build(shop[..24], 12, arima.Limits { max_seasonal_d: 0 }, period: 12)
+  expect has_season(report, 0.9991, 1e-4) and "{report.model.order}" == "ARIMA(0,0,0)(0,0,0)[12]"
+  expect report.forecasts[11].value.is_near(117.1, 0.1) and report.checks.wild_index == 23
+}
+
+test "rounding explains a peak of six epsilons in two periods, but not one of seven" {
+  (epsilons, strength, seasonal_d) = each((6.0, 0.0, 0), (7.0, 1.0, 1))
+  peak = 1.0 + epsilons * F64.epsilon()
+  report = arima.build([1, 1, 1, peak, 1, 1, 1, peak], steps: 0, period: 4)
+  expect report.season_test?.strength == strength and report.model.order.seasonal_d == seasonal_d
+}

@@ -1,5 +1,5 @@
 import arima { Order }
-import ../samples { passengers, seasonal_order, shop }
+import ../samples { all_near, passengers, seasonal_order, shop }
 
 const mean_only = Order { p: 0, d: 0, q: 0 }
 
@@ -77,4 +77,16 @@ test "an exact fit has no flag, even if rounding moved just one of its values" {
   series = mistyped([0.3; 20], 7, each(0.3, 0.1 + 0.2))
   model = arima.fit(series, Order { p: each(0, 1), d: each(0, 1), q: 0 }, each(arima.Scale.all))
   expect model.aicc == -F64.infinity() and model.check_residuals().wild_index is none
+}
+
+test "a wild first value has no residual of its own, so the next is flagged" {
+  series: List<F64> = [500, 51, 53, 52, 54, 55, 54, 56, 58, 57, 59, 60]
+  expect arima.fit(series, Order { p: 0, d: 1, q: 0 }).check_residuals().wild_index == 1
+}
+
+test "the one change in a series that stands still is flagged" {
+  model = arima.fit(List.filled(8, 20.0) + List.filled(4, 21.0), Order { p: 0, d: 1, q: 0 })
+  expect model.mean is none and model.check_residuals().wild_index == 8
+  next = model.forecast(1)[0]
+  expect all_near([next.value, next.low, next.high], [21.00, 20.41, 21.59], 0.01)
 }
