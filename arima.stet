@@ -5,13 +5,14 @@
 
 pub module
 
-import ./differencing
+import ./differencing { Steadied, difference, make_steady }
 import ./model
 import ./order
 import ./period
 import ./problem
 import ./scale
 import ./search
+import ./series { Series, is_bad }
 import ./stats/drift
 import ./stats/noise
 import ./stats/season
@@ -89,7 +90,7 @@ pub fn build(
 
   // Asking for the log scale never lets a bad value in or a negative number out.
   claim if succeeds {
-    every value in series { not differencing.is_bad(value, scale) }
+    every value in series { not is_bad(value, scale) }
   }
 
   claim if succeeds and scale is :log { model.is_never_negative(result.model) }
@@ -109,7 +110,7 @@ pub fn build(
 
   // The search went as far as the caller's limits let it.
   claim if succeeds {
-    any differencing.make_steady(_, _, _, _, _) returned (steady, _) {
+    any make_steady(_, _, _) returned Steadied { series: steady, .. } {
       steady.scale == result.model.scale
         and (steady.is_constant()
           or (search.has_tried_starts(result.history, steady, limits)
@@ -119,7 +120,7 @@ pub fn build(
 
   // If the checks fail and refused orders block the way, no order of up to five terms went untried.
   claim if succeeds and not result.checks.looks_like_noise {
-    any differencing.make_steady(_, _, _, _, _) returned (steady, _) {
+    any make_steady(_, _, _) returned Steadied { series: steady, .. } {
       steady.scale == result.model.scale
         and (steady.is_constant()
           or not search.is_walled_off(result.history, result.model.order)
@@ -174,10 +175,8 @@ pub fn build(
   }
 
   model_scale = scale_for(series, limits, period, scale)
-  season_test = differencing.measure_season(series, period, model_scale)
-  seasonal_d = seasonal_d_for(season_test, limits)
-  (steady, drift_tests) =
-    differencing.make_steady(series, limits.max_d, period, seasonal_d, model_scale)
+  Steadied { series: steady, season_test, drift_tests } =
+    make_steady(Series(series, period, model_scale), limits.max_d, limits.max_seasonal_d)
   prove if model_scale != scale {
     differencing.has_no_negatives(steady.ends)
       and every last in steady.last_seasons { differencing.has_no_negatives(last) }
@@ -202,17 +201,14 @@ fn scale_for(series: [F64], limits: Limits, period: Period, asked: Scale) -> Sca
   // A bad value is left for the log scale to refuse.
   if not series.all(value => value.is_finite() and value > 0.0) { return :log }
 
-  seasonal_d = seasonal_d_for(differencing.measure_season(series, period, :original), limits)
-  (steady, _) = differencing.make_steady(series, limits.max_d, period, seasonal_d) catch :overflow {
+  original = Series(series, period, :original)
+  steadied = make_steady(original, limits.max_d, limits.max_seasonal_d) catch :overflow {
     return :log
   }
 
-  is_straight = steady.is_constant() and steady.d() + seasonal_d <= 1
+  steady = steadied.series
+  is_straight = steady.is_constant() and steady.d() + steady.seasonal_d() <= 1
   if is_straight and steady.standardized().center >= 0.0 { :original } else { :log }
-}
-
-fn seasonal_d_for(season_test: SeasonTest?, limits: Limits) -> Size {
-  min(Int(season_test?.is_seasonal else false), limits.max_seasonal_d)
 }
 
 // Fits the one order that you name, to the series or its logarithms. It fails with `:unstable` or
@@ -228,5 +224,5 @@ pub fn fit(series: [F64], order: Order, scale: Scale = :original) -> Model fails
 
   needed = order.values_needed()
   if series.size < needed { fail :too_short(needed) }
-  model.fit(differencing.difference(series, order.d, order.period, order.seasonal_d, scale), order)
+  model.fit(difference(Series(series, order.period, scale), order.d, order.seasonal_d), order)
 }

@@ -1,13 +1,11 @@
-// Differences a series until it's steady, and carries its future changes back to its own scale.
+// Differences a series until it's steady, and undoes those differences for its future values.
 import ./period { Period }
 import ./problem { Problem }
 import ./scale { Scale }
+import ./series { Series, fewest_values, on_scale, rounding_in }
 import ./stats/drift { DriftTest, test_for_drift }
 import ./stats/season { SeasonTest, test_for_season }
-import ./stats/standard { Standard, largest_magnitude, standardize }
-
-// The smallest model has a constant and a variance, and AICc needs two values more than that.
-pub const fewest_values = 4
+import ./stats/standard { Standard, standardize }
 
 // A series, or its logarithms, after `seasonal_d` passes of differencing at the lag of one period,
 // and then `d` ordinary ones.
@@ -23,48 +21,10 @@ pub type Differenced {
   rounding: F64,
 } where values.size >= fewest_values
 
-pub fn Differenced.new(series: [F64], period: Period = 1, scale: Scale = :original) -> Differenced
-    fails Problem {
-  claim fails == (series.size < fewest_values or series.any(value => is_bad(value, scale)))
-  claim if succeeds {
-    result.d() == 0 and identical(result.values, on_scale(series, scale))
-  }
-
-  claim if succeeds {
-    result.seasonal_d() == 0 and result.period == period and result.scale == scale
-  }
-
-  claim if series.find_where(value => is_bad(value, scale)) is some(first) {
-    if series[first].is_finite() {
-      fails :not_positive(at) and at == first
-    } else {
-      fails :not_finite(at) and at == first
-    }
-  }
-
-  for at, value in series {
-    if not value.is_finite() { fail :not_finite(at) }
-    if scale is :log and value <= 0.0 { fail :not_positive(at) }
-  }
-
-  if series.size < fewest_values { fail :too_short(fewest_values) }
-
-  values: List<F64> = if scale is :log { series.map(value => value.ln()) } else { series }
-  rounding = if scale is :log { rounding_in_logs(values) } else { rounding_in(values) }
-  Differenced { values, period, scale, last_seasons: [], ends: [], rounding }
+pub fn Differenced.new(take series: Series) -> Differenced {
+  (period, scale, rounding) = (series.period, series.scale, series.rounding)
+  Differenced { values: series.into_values(), period, scale, last_seasons: [], ends: [], rounding }
 }
-
-// This allows for two roundings of each value, as in `start + step * time`. But a float holds whole
-// numbers up to 2^53 exactly, so any gap between those is real.
-fn rounding_in(series: [F64]) -> F64 {
-  largest = largest_magnitude(series)
-  if largest <= F64(1 << 53) and series.all(value => value == value.round()) { return 0.0 }
-  2.0 * F64.epsilon() * largest
-}
-
-// Each logarithm is within one epsilon of its own size. The two roundings of its value move it by
-// one more epsilon, however near to 0 it is.
-fn rounding_in_logs(logs: [F64]) -> F64 { 2.0 * F64.epsilon() * (largest_magnitude(logs) + 1.0) }
 
 pub fn Differenced.d(self) -> Size { @ends.size }
 
@@ -164,85 +124,69 @@ pub fn Differenced.standardized(self) -> Standard {
 }
 
 // Differences a series by season `seasonal_d` times, and then `d` times, whether or not it drifts.
-pub fn difference(
-  series: [F64],
-  d: Size,
-  period: Period = 1,
-  seasonal_d: Size = 0,
-  scale: Scale = :original,
-) -> Differenced fails Problem {
-  require series.size >= d + period * seasonal_d + fewest_values
+pub fn difference(take series: Series, d: Size, seasonal_d: Size) -> Differenced fails Problem {
+  require series.values.size >= d + series.period * seasonal_d + fewest_values
 
   claim if succeeds { result.d() == d and result.seasonal_d() == seasonal_d }
-  claim if succeeds {
-    result.period == period and comes_from(result, series, scale)
-  }
+  claim if succeeds { is_made_from(result, old series) }
 
-  var differenced = without_season(series, period, seasonal_d, scale)
+  var differenced = Differenced(series)
+  for _ in 0..seasonal_d { differenced = differenced.by_season() }
   for _ in 0..d { differenced = differenced.once_more() }
   differenced
 }
 
-fn without_season(series: [F64], period: Period, seasonal_d: Size, scale: Scale) -> Differenced
-    fails Problem {
-  claim if succeeds { result.d() == 0 and result.seasonal_d() == seasonal_d }
-  claim if succeeds {
-    result.period == period and comes_from(result, series, scale)
-  }
-
-  var differenced = Differenced(series, period, scale)
-  for _ in 0..seasonal_d { differenced = differenced.by_season() }
-  differenced
-}
-
 // Returns none if there's no season, or too few values to see it twice and to fit its differences.
-pub fn measure_season(series: [F64], period: Period, scale: Scale) -> SeasonTest? fails Problem {
-  claim if succeeds {
-    (result is none) == (period == 1 or series.size < max(2 * period, period + 4))
-  }
-
-  claim if succeeds and result is some(outcome) {
-    outcome.is_seasonal == (outcome.strength > if series.size < 3 * period { 0.9 } else { 0.5 })
-  }
-
-  if period == 1 or period > min(series.size / 2, series.size - fewest_values) { return none }
-  undifferenced = Differenced(series, period, scale)
-  test_for_season(undifferenced.values, period, undifferenced.rounding)
+fn measure_season(series: Series) -> SeasonTest? {
+  (size, period) = (series.values.size, series.period)
+  if period == 1 or period > min(size / 2, size - fewest_values) { return none }
+  test_for_season(series.values, period, series.rounding)
 }
 
-// Takes the seasonal differences, and then as many ordinary ones as the series needs. Returns the
-// result, and the test that was made before each ordinary pass and after the last.
-pub fn make_steady(
-  series: [F64],
-  max_d: Size,
-  period: Period = 1,
-  seasonal_d: Size = 0,
-  scale: Scale = :original,
-) -> (Differenced, List<DriftTest>) fails Problem {
-  claim if succeeds { result.0.d() <= max_d and result.1.size == result.0.d() + 1 }
+// A series that's ready for the search, and the tests that chose its differences. There's a drift
+// test from before each ordinary pass, and one from after the last.
+pub data Steadied { series: Differenced, season_test: SeasonTest?, drift_tests: List<DriftTest> }
+
+// Takes a seasonal difference if the series has a season, and then any ordinary ones that it needs.
+pub fn make_steady(take series: Series, max_d: Size, max_seasonal_d: Size) -> Steadied
+    fails Problem {
+  spec size = (old series).values.size
+  spec period = (old series).period
+
+  claim if succeeds { is_made_from(result.series, old series) }
   claim if succeeds {
-    result.0.period == period and result.0.seasonal_d() == seasonal_d
+    result.series.d() <= max_d and result.drift_tests.size == result.series.d() + 1
   }
 
   claim if succeeds {
-    result.0.values.size == series.size - period * seasonal_d - result.0.d()
+    result.series.values.size == size - period * result.series.seasonal_d() - result.series.d()
   }
 
-  claim if succeeds { comes_from(result.0, series, scale) }
   claim if succeeds {
-    every value in series { not is_bad(value, scale) }
+    (result.season_test is none) == (period == 1 or size < max(2 * period, period + 4))
+  }
+
+  claim if succeeds and result.season_test is some(outcome) {
+    outcome.is_seasonal == (outcome.strength > if size < 3 * period { 0.9 } else { 0.5 })
+  }
+
+  claim if succeeds {
+    result.series.seasonal_d()
+      == Int(result.season_test is some(outcome) and outcome.is_seasonal and max_seasonal_d > 0)
   }
 
   // It never differences a series that tested as steady, and stops early only for want of values.
   claim if succeeds {
-    every pass in 0..result.0.d() { not result.1[pass].is_steady }
+    every pass in 0..result.series.d() { not result.drift_tests[pass].is_steady }
   }
 
-  claim if succeeds and not result.1[result.0.d()].is_steady {
-    result.0.d() == max_d or result.0.values.size == fewest_values
+  claim if succeeds and not result.drift_tests[result.series.d()].is_steady {
+    result.series.d() == max_d or result.series.values.size == fewest_values
   }
 
-  var differenced = without_season(series, period, seasonal_d, scale), tests = List<DriftTest>()
+  season_test = measure_season(series)
+  seasonal_d = min(Int(season_test?.is_seasonal else false), max_seasonal_d)
+  var differenced = difference(series, 0, seasonal_d), drift_tests = List<DriftTest>()
   loop {
     decreases differenced.values.size
 
@@ -252,9 +196,9 @@ pub fn make_steady(
       test_for_drift(differenced.values)
     }
 
-    tests.push(outcome)
+    drift_tests.push(outcome)
     if outcome.is_steady or differenced.d() == max_d or differenced.values.size == fewest_values {
-      return (differenced, tests)
+      return Steadied { series: differenced, season_test, drift_tests }
     }
 
     differenced = differenced.once_more()
@@ -296,16 +240,14 @@ pub fn undo_seasons(last_seasons: [List<F64>], future: [F64]) -> List<F64> {
 
 // The claims are written in these terms.
 
-pub spec fn is_bad(value: F64, scale: Scale) -> Bool {
-  not value.is_finite() or (scale is :log and not (value > 0.0))
-}
-
 pub spec fn has_no_negatives(values: [F64]) -> Bool {
   every value in values { not (value < 0.0) }
 }
 
-spec fn on_scale(series: [F64], scale: Scale) -> [F64] {
-  if scale is :log { series.map(value => value.ln()) } else { series }
+spec fn is_made_from(differenced: Differenced, series: Series) -> Bool {
+  differenced.period == series.period
+    and differenced.scale == series.scale
+    and has_differences_of(differenced, series.values)
 }
 
 pub spec fn comes_from(differenced: Differenced, series: [F64], scale: Scale) -> Bool {

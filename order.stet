@@ -1,6 +1,6 @@
 // The shape of a model.
-import ./differencing { fewest_values }
 import ./period { Period }
+import ./series { fewest_values }
 
 // A model's numbers of autoregressive terms (p), differences (d) and moving-average terms (q), and
 // the same for whole seasons (P, D and Q), which need a period of 2 or more.
