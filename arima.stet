@@ -5,12 +5,13 @@
 
 pub module
 
-import ./differencing { Steadied, difference, make_steady }
+import ./differencing { Steadied, difference }
 import ./model
 import ./order
 import ./period
 import ./problem
 import ./scale
+import ./scale_choice { steady_on_chosen_scale }
 import ./search
 import ./series { Series, is_bad }
 import ./stats/drift
@@ -80,24 +81,6 @@ pub fn build(
       and result.forecasts.all(forecast => model.has_only_numbers(forecast))
   }
 
-  // It's on the scale that was asked for, unless it's an exact fit that neither curves nor falls.
-  claim if succeeds and result.model.scale != scale {
-    scale is :log
-      and result.model.aicc == -F64.infinity()
-      and result.model.order.d + result.model.order.seasonal_d <= 1
-      and (result.model.mean else 0.0) >= 0.0
-  }
-
-  // Asking for the log scale never lets a bad value in or a negative number out.
-  claim if succeeds {
-    every value in series { not is_bad(value, scale) }
-  }
-
-  claim if succeeds and scale is :log { model.is_never_negative(result.model) }
-  claim if succeeds and scale is :log {
-    every forecast in result.forecasts { 0.0 <= forecast.low <= forecast.value <= forecast.high }
-  }
-
   // The history is a true record of the fits. The model is one of those, and none scored better.
   claim if succeeds {
     search.has_every_fit(result.history) and result.history.size == model.fit.calls.size
@@ -110,7 +93,7 @@ pub fn build(
 
   // The search went as far as the caller's limits let it.
   claim if succeeds {
-    any make_steady(_, _, _) returned Steadied { series: steady, .. } {
+    any steady_on_chosen_scale(_, _, _, _) returned Steadied { series: steady, .. } {
       steady.scale == result.model.scale
         and (steady.is_constant()
           or (search.has_tried_starts(result.history, steady, limits)
@@ -120,7 +103,7 @@ pub fn build(
 
   // If the checks fail and refused orders block the way, no order of up to five terms went untried.
   claim if succeeds and not result.checks.looks_like_noise {
-    any make_steady(_, _, _) returned Steadied { series: steady, .. } {
+    any steady_on_chosen_scale(_, _, _, _) returned Steadied { series: steady, .. } {
       steady.scale == result.model.scale
         and (steady.is_constant()
           or not search.is_walled_off(result.history, result.model.order)
@@ -163,21 +146,40 @@ pub fn build(
 
   claim before model.fit(_, tried) { model.fit(order: tried) never called }
 
-  // Every fit is of the caller's own series, on the model's scale.
+  // The rest are about the scale. Every fit is of the caller's own series, on the model's scale.
   claim before model.fit(differenced, _) {
-    any scale_for(_, _, _, _) returned chosen {
-      differencing.comes_from(differenced, series, chosen)
+    any steady_on_chosen_scale(_, _, _, _) returned chosen {
+      differencing.comes_from(differenced, series, chosen.series.scale)
     }
   }
 
   claim if succeeds {
-    every scale_for(_, _, _, _) returned chosen { chosen == result.model.scale }
+    every steady_on_chosen_scale(_, _, _, _) returned chosen {
+      chosen.series.scale == result.model.scale
+    }
   }
 
-  model_scale = scale_for(series, limits, period, scale)
+  // That's the scale that was asked for, unless it's an exact fit that neither curves nor falls.
+  claim if succeeds and result.model.scale != scale {
+    scale is :log
+      and result.model.aicc == -F64.infinity()
+      and result.model.order.d + result.model.order.seasonal_d <= 1
+      and (result.model.mean else 0.0) >= 0.0
+  }
+
+  // Asking for the log scale never lets a bad value in or a negative number out.
+  claim if succeeds {
+    every value in series { not is_bad(value, scale) }
+  }
+
+  claim if succeeds and scale is :log { model.is_never_negative(result.model) }
+  claim if succeeds and scale is :log {
+    every forecast in result.forecasts { 0.0 <= forecast.low <= forecast.value <= forecast.high }
+  }
+
   Steadied { series: steady, season_test, drift_tests } =
-    make_steady(Series(series, period, model_scale), limits.max_d, limits.max_seasonal_d)
-  prove if model_scale != scale {
+    steady_on_chosen_scale(series, period, scale, limits)
+  prove if steady.scale != scale {
     differencing.has_no_negatives(steady.ends)
       and every last in steady.last_seasons { differencing.has_no_negatives(last) }
   }
@@ -191,24 +193,6 @@ pub fn build(
     history: found.history,
     forecasts: found.best.forecast(steps, confidence),
   }
-}
-
-// Logarithms would bend an exact line and round an exact pattern, so those stay as they are, so
-// long as they can never fall below 0. Nothing is fitted to find that out.
-fn scale_for(series: [F64], limits: Limits, period: Period, asked: Scale) -> Scale fails Problem {
-  if asked is :original or not differencing.may_have_even_steps(series, period) { return asked }
-
-  // A bad value is left for the log scale to refuse.
-  if not series.all(value => value.is_finite() and value > 0.0) { return :log }
-
-  original = Series(series, period, :original)
-  steadied = make_steady(original, limits.max_d, limits.max_seasonal_d) catch :overflow {
-    return :log
-  }
-
-  steady = steadied.series
-  is_straight = steady.is_constant() and steady.d() + steady.seasonal_d() <= 1
-  if is_straight and steady.standardized().center >= 0.0 { :original } else { :log }
 }
 
 // Fits the one order that you name, to the series or its logarithms. It fails with `:unstable` or

@@ -2,7 +2,7 @@
 import ./period { Period }
 import ./problem { Problem }
 import ./scale { Scale }
-import ./series { Series, fewest_values, on_scale, rounding_in }
+import ./series { Series, fewest_values, on_scale }
 import ./stats/drift { DriftTest, test_for_drift }
 import ./stats/season { SeasonTest, test_for_season }
 import ./stats/standard { Standard, standardize }
@@ -85,24 +85,6 @@ fn changes(values: [F64], lag: Period) -> List<F64> fails Problem {
 // Whether the values are all the same, apart from rounding, as the steps of 0.1, 0.2, 0.3 are.
 pub fn Differenced.is_constant(self) -> Bool {
   @values.all(value => value.is_near(@values[0], @rounding))
-}
-
-// A series that's constant after at most one difference, of either kind, passes this. Most others
-// fail it, in far less time than it takes to measure their season and drift.
-pub fn may_have_even_steps(series: [F64], period: Period) -> Bool {
-  // `is_constant` measures from the first value, so two steps of such a series can be this far
-  // apart.
-  tolerance = 4.0 * rounding_in(series)
-  has_even_steps(series, 1, tolerance) or has_even_steps(series, period, tolerance)
-}
-
-fn has_even_steps(series: [F64], lag: Period, tolerance: F64) -> Bool {
-  for at in lag..series.size {
-    step = series[at] - series[at - lag]
-    if not step.is_near(series[lag] - series[0], tolerance) { return false }
-  }
-
-  true
 }
 
 // Returns the values in standard units, with no deviations if rounding explains them all, and no

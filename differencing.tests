@@ -128,20 +128,3 @@ test "on the log scale, it's the logarithms that are differenced" {
   expect found.scale == :log and found.values == by_hand.values
   expect found.ends == by_hand.ends and found.last_seasons == by_hand.last_seasons
 }
-
-test "the quick test passes whatever one difference or none makes constant" (gaps: [u8; 7]) {
-  for (slope, height) in [(0.0, 0.0), (0.0625, 0.0), (0.0625, 0.125)] {
-    series = List.filled_by(7, at => {
-      1.25 + slope * F64(at) + height * F64(at % 3) + F64(gaps[at] % 5) * F64.epsilon()
-    })
-
-    results = [
-      differenced(series, 0),
-      differenced(series, 1),
-      differenced(series, 0, 3, seasonal_d: 1),
-    ]
-    if results.any(each => each.is_constant()) { expect may_have_even_steps(series, 3) }
-  }
-}
-
-expect not may_have_even_steps(summed(noise(seed: 1, size: 20)), 3)
