@@ -168,6 +168,7 @@ pub fn build(
   }
 
   // Asking for the log scale never lets a bad value in or a negative number out.
+  // model/never_negative.stet tells why.
   claim if succeeds {
     every value in series { not is_bad(value, scale) }
   }
@@ -179,11 +180,6 @@ pub fn build(
 
   Steadied { series: steady, season_test, drift_tests } =
     steady_on_chosen_scale(series, period, scale, limits)
-  prove if steady.scale != scale {
-    differencing.has_no_negatives(steady.ends)
-      and every last in steady.last_seasons { differencing.has_no_negatives(last) }
-  }
-
   found = search.search(steady, limits)
   Report {
     model: found.best,

@@ -1,9 +1,9 @@
 // A fitted ARIMA model. Only this module can make one.
-part model/forecast
+part model/forecast, model/never_negative
 
 import ./arma/estimate { MeanRule, estimate }
 import ./arma/filter { filter }
-import ./arma/process { Process, is_invertible, is_silent, is_stationary, next_value }
+import ./arma/process { Expanded, Process, is_invertible, is_silent, is_stationary, next_value }
 import ./differencing { Differenced, has_no_negatives, undo, undo_seasons }
 import ./order { Order }
 import ./problem { Problem }
@@ -89,7 +89,10 @@ pub fn fit(series: Differenced, order: Order) -> Model fails Problem {
     result.mean is none or series.standardized().is_constant()
   }
 
-  claim if succeeds and series.is_constant() { is_exact_fit_of(result, series) }
+  claim if succeeds and series.is_constant() { is_exact(result) }
+  claim if succeeds and series.is_constant() and series.standardized().center >= 0.0 {
+    (result.mean else 0.0) >= 0.0
+  }
 
   claim if succeeds and result.mean is some(mean) { mean.is_finite() }
   claim if succeeds {
@@ -112,7 +115,6 @@ pub fn fit(series: Differenced, order: Order) -> Model fails Problem {
   size = series.values.size
   freedom = size - order.coefficient_count() - Int(found.shift is not none)
   deviation = deviation_of(filtered.residuals, freedom)
-  prove if series.is_constant() { is_silent(filtered.residuals) and is_silent(filtered.ahead) }
 
   // Going back to the series' units divides the density of each value by the unit.
   rescaling = F64(size) * values.unit.ln()
@@ -127,8 +129,8 @@ pub fn fit(series: Differenced, order: Order) -> Model fails Problem {
     noise_deviation: values.unit * deviation,
     log_likelihood: found.log_likelihood - rescaling,
     aicc: found.aicc + 2.0 * rescaling,
-    residuals: filtered.residuals.map(residual => values.unit * residual),
-    ahead: filtered.ahead.map(prediction => values.unit * prediction),
+    residuals: times(filtered.residuals, values.unit),
+    ahead: times(filtered.ahead, values.unit),
     ends: series.ends,
     last_seasons: series.last_seasons,
   }
@@ -137,27 +139,19 @@ pub fn fit(series: Differenced, order: Order) -> Model fails Problem {
     and model.noise_deviation.is_finite()
     and model.residuals.all(residual => residual.is_finite())
   if not is_finite { fail :overflow }
-
-  // A NaN would have been refused, so an exact fit's residuals are all 0, and so is its noise.
-  prove every at, residual in filtered.residuals {
-    model.residuals[at].is_finite() and not residual.is_nan()
-  }
-
-  prove if series.is_constant() { filtered.residuals.all(residual => residual == 0.0) }
-  prove if series.is_constant() {
-    every prediction in filtered.ahead {
-      (values.unit * prediction) == 0.0 or (values.unit * prediction).is_nan()
-    }
-  }
-
-  prove if series.is_constant() { is_silent(model.ahead) }
   model
 }
 
 fn deviation_of(residuals: [F64], freedom: Int) -> F64 {
-  claim if residuals.all(residual => residual == 0.0) { result == 0.0 or result.is_nan() }
+  claim if is_silent(residuals) { result == 0.0 or result.is_nan() }
 
   (residuals.sum(residual => residual * residual) / F64(freedom)).sqrt()
+}
+
+fn times(values: [F64], unit: F64) -> List<F64> {
+  claim if is_silent(values) { is_silent(result) }
+
+  values.map(value => unit * value)
 }
 
 fn mean_rule(order: Order, scale: Scale) -> MeanRule {
@@ -178,35 +172,6 @@ pub fn Model.check_residuals(self) -> NoiseChecks {
 
   start = @order.d + @order.period * @order.seasonal_d
   check_noise(@residuals, @order.coefficient_count(), @order.period, start)
-}
-
-// Its forecasts are powers of e, or else they only add a mean of 0 or more to values above 0.
-pub spec fn is_never_negative(model: Model) -> Bool {
-  model.scale is :log
-    or (has_no_noise(model)
-      and (model.mean else 0.0) >= 0.0
-      and has_no_negatives(model.ends)
-      and every season in model.last_seasons { has_no_negatives(season) })
-}
-
-pub spec fn is_exact_fit_of(model: Model, series: Differenced) -> Bool {
-  model.aicc == -F64.infinity()
-    and has_no_noise(model)
-    and identical(model.ends, series.ends)
-    and identical(model.last_seasons, series.last_seasons)
-    and if series.standardized().center >= 0.0 { (model.mean else 0.0) >= 0.0 }
-}
-
-spec fn has_no_noise(model: Model) -> Bool {
-  model.noise_deviation == 0.0 and is_silent(model.ahead)
-}
-
-// The prover can't see into `hypot`, but it can work it out for given numbers.
-proof fn hypot_of_zeros(a: F64, b: F64) {
-  claim if a == 0.0 and b == 0.0 { a.hypot(b) == 0.0 }
-  claim if a == 0.0 and b.is_nan() { not a.hypot(b).is_finite() }
-
-  prove F64(0).hypot(0.0) == 0.0 and F64(0).hypot(-0.0) == 0.0
 }
 
 pub spec fn is_differenced_for(series: Differenced, order: Order) -> Bool {

@@ -1,5 +1,6 @@
 // Chooses the scale that a series is modeled on. Nothing is fitted to decide that.
 import ./differencing { Steadied, make_steady }
+import ./model { can_only_rise }
 import ./period { Period }
 import ./problem { Problem }
 import ./scale { Scale }
@@ -14,6 +15,8 @@ pub fn steady_on_chosen_scale(
   asked: Scale,
   limits: Limits,
 ) -> Steadied fails Problem {
+  claim if succeeds and result.series.scale != asked { can_only_rise(result.series) }
+
   if asked is :log and may_have_even_steps(values, period) {
     refuse_bad_values(values, :log)
     if as_level_or_rising_line(Series(values, period, :original), limits) is some(line) {

@@ -1,7 +1,7 @@
 // Walks from order to neighboring order for as long as AICc improves (Hyndman and Khandakar, 2008).
 // It works on one differenced series, so every model that it compares has the same d and D.
 import ./differencing { Differenced }
-import ./model { Aicc, Model, fit, is_differenced_for, is_exact_fit_of }
+import ./model { Aicc, Model, can_only_rise, fit, is_differenced_for, is_exact, is_never_negative }
 import ./order { Order }
 import ./period { Period }
 import ./problem { Problem }
@@ -57,7 +57,8 @@ pub fn search(series: Differenced, limits: Limits) -> Search fails Problem {
 
   claim if succeeds { was_fitted(result.best) }
   claim if succeeds { is_within(result, series, limits) }
-  claim if succeeds and series.is_constant() { is_exact_fit_of(result.best, series) }
+  claim if succeeds and series.is_constant() { is_exact(result.best) }
+  claim if succeeds and can_only_rise(series) { is_never_negative(result.best) }
   claim if succeeds and not series.is_constant() {
     has_tried_neighbors(result.history, result.best.order, series, limits)
   }

@@ -11,13 +11,20 @@ pub fn Forecast.is_finite(self) -> Bool {
   @value.is_finite() and @standard_error.is_finite() and @low.is_finite() and @high.is_finite()
 }
 
-fn with_interval(value: F64, standard_error: F64, half_width: F64) -> Forecast {
-  claim if has_only_numbers(result) and standard_error == 0.0 and not (value < 0.0) {
+// The value and its standard error are on this scale, and the result is in the series' own units.
+fn with_interval(value: F64, standard_error: F64, half_width: F64, scale: Scale) -> Forecast
+    fails Problem {
+  claim if succeeds { has_only_numbers(result) }
+  claim if succeeds and scale is :original { standard_error.is_finite() }
+  claim if succeeds and (scale is :log or (standard_error == 0.0 and not (value < 0.0))) {
     0.0 <= result.low <= result.value <= result.high
   }
 
   margin = half_width * standard_error
-  Forecast { value, standard_error, low: value - margin, high: value + margin }
+  var forecast = Forecast { value, standard_error, low: value - margin, high: value + margin }
+  if scale is :log { forecast = forecast.exponentiated() }
+  if not forecast.is_finite() { fail :overflow }
+  forecast
 }
 
 // The prover can't see into `exp`, so this is checked as the program runs.
@@ -47,11 +54,30 @@ pub fn Model.forecast(self, steps: Size, confidence: Confidence = 0.95) -> List<
     result.size == steps and result.all(forecast => has_only_numbers(forecast))
   }
 
-  claim if succeeds and is_never_negative(self) {
-    every forecast in result { 0.0 <= forecast.low <= forecast.value <= forecast.high }
-  }
+  claim if succeeds and is_never_negative(self) { are_ordered_from_zero(result) }
 
   process = @process().expanded()
+  values = @expected_values(process, steps)
+  effects = @shock_effects(process, steps)
+  half_width = normal_half_width(confidence)
+
+  var forecasts = List<Forecast>(), standard_error = 0.0
+  for step, value in values {
+    invariant if is_rising_line(self) { standard_error == 0.0 }
+    invariant if is_never_negative(self) { are_ordered_from_zero(forecasts) }
+
+    standard_error = widened(standard_error, @noise_deviation * effects[step])
+    forecasts.push(with_interval(value, standard_error, half_width, @scale))
+  }
+
+  forecasts
+}
+
+// Returns the next values, on the model's scale, if no more noise comes.
+fn Model.expected_values(self, process: Expanded, steps: Size) -> List<F64> {
+  claim result.size == steps
+  claim if is_rising_line(self) { has_no_negatives(result) }
+
   var centered = copy @ahead.first_items(steps)
   for _ in centered.size..steps {
     invariant if is_silent(@ahead) { is_silent(centered) }
@@ -60,35 +86,27 @@ pub fn Model.forecast(self, steps: Size, confidence: Confidence = 0.95) -> List<
   }
 
   changes = centered.map(value => value + (@mean else 0.0))
-  values = undo_seasons(@last_seasons, undo(@ends, changes))
-  prove if is_never_negative(self) and @scale is :original { has_no_negatives(values) }
+  undo_seasons(@last_seasons, undo(@ends, changes))
+}
 
-  // A shock's effect adds up through the differencing just as the values do, but from nothing.
-  effects = undo_seasons(
+// Returns what a shock of 1 adds to its own value, and to each later one. That adds up through the
+// differencing just as the values do, but from nothing.
+fn Model.shock_effects(self, process: Expanded, steps: Size) -> List<F64> {
+  undo_seasons(
     @last_seasons.map(season => List.filled(season.size, 0.0)),
     undo(List.filled(@order.d, 0.0), process.shock_weights(steps)),
   )
+}
 
-  half_width = normal_half_width(confidence)
-  var forecasts = List<Forecast>(), standard_error = 0.0
-  for step, value in values {
-    invariant if is_never_negative(self) {
-      every earlier in forecasts { 0.0 <= earlier.low <= earlier.value <= earlier.high }
-    }
-
-    proof hypot_of_zeros(standard_error, @noise_deviation * effects[step])
-    standard_error = standard_error.hypot(@noise_deviation * effects[step])
-    var forecast = with_interval(value, standard_error, half_width)
-    if @scale is :log { forecast = forecast.exponentiated() }
-    if not forecast.is_finite() { fail :overflow }
-    prove if is_never_negative(self) and @scale is :original {
-      standard_error == 0.0 and not (value < 0.0)
-    }
-
-    forecasts.push(forecast)
+// Adds an independent error to a standard error.
+fn widened(standard_error: F64, added: F64) -> F64 {
+  claim if standard_error == 0.0 and (added == 0.0 or added.is_nan()) {
+    result == 0.0 or not result.is_finite()
+  } by {
+    hypot_of_zeros(standard_error, added)
   }
 
-  forecasts
+  standard_error.hypot(added)
 }
 
 // The claims use this and not `Forecast.is_finite`, so that a slip there can't change them.
