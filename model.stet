@@ -53,9 +53,10 @@ pub type Model {
   claim @last_seasons.size == @order.seasonal_d
   claim @residuals.size >= @order.p + @order.q + @order.seasonal_p + @order.seasonal_q + 4
   claim if @order.d == 0 and @order.seasonal_d == 0 { @mean is not none }
-  // With a mean, the forecasts would change by a larger percentage at every step.
-  claim if @scale is :log and @order.d + @order.seasonal_d >= 2 {
-    @mean is none or @aicc == -F64.infinity()
+  // After two differences, a mean would bend the forecasts for ever. Only an exact fit has one,
+  // unless those are all ordinary differences on the original scale.
+  claim if @order.d + @order.seasonal_d >= 2 and (@order.seasonal_d >= 1 or @scale is :log) {
+    @mean is none or is_exact(self)
   }
 
 // Whether every root of each polynomial is further than 1.01 from the origin. The seasonal ones are
@@ -85,10 +86,6 @@ pub fn fit(series: Differenced, order: Order) -> Model fails Problem {
   claim if succeeds { result.residuals.size == series.values.size }
   claim if succeeds { identical(result.ends, series.ends) }
   claim if succeeds { identical(result.last_seasons, series.last_seasons) }
-  claim if succeeds and order.seasonal_d >= 1 and order.d + order.seasonal_d >= 2 {
-    result.mean is none or series.standardized().is_constant()
-  }
-
   claim if succeeds and series.is_constant() { is_exact(result) }
   claim if succeeds and series.is_constant() and series.standardized().center >= 0.0 {
     (result.mean else 0.0) >= 0.0
@@ -111,7 +108,7 @@ pub fn fit(series: Differenced, order: Order) -> Model fails Problem {
   if not process.is_stable() { fail :unstable }
 
   shift = found.shift else -values.center
-  filtered = filter(found.partials, values.deviations.map(deviation => deviation - shift))
+  filtered = filter(found.partials, less(values.deviations, shift))
   size = series.values.size
   freedom = size - order.coefficient_count() - Int(found.shift is not none)
   deviation = deviation_of(filtered.residuals, freedom)
@@ -140,6 +137,12 @@ pub fn fit(series: Differenced, order: Order) -> Model fails Problem {
     and model.residuals.all(residual => residual.is_finite())
   if not is_finite { fail :overflow }
   model
+}
+
+fn less(values: [F64], shift: F64) -> List<F64> {
+  claim if values.all(value => value == 0.0) and shift == 0.0 { is_silent(result) }
+
+  values.map(value => value - shift)
 }
 
 fn deviation_of(residuals: [F64], freedom: Int) -> F64 {
