@@ -86,7 +86,7 @@ pub const passengers: List<F64> = [
   417, 391, 419, 461, 472, 535, 622, 606, 508, 461, 390, 432,
 ]
 
-pub fn airline() -> List<F64> { passengers.map(count => count.ln()) }
+pub fn log_passengers() -> List<F64> { passengers.map(count => count.ln()) }
 
 // Five weeks and three days of something that rises, and falls off at weekends.
 pub const days: List<F64> = [
@@ -100,6 +100,12 @@ pub const shop: List<F64> = [
   101, 99, 102, 100, 97, 101, 103, 99, 100, 102, 98, 305,
   99, 101, 100, 103, 98, 100, 102, 101, 97, 100, 103,
 ]
+
+// Sales that rise unevenly, with only a weak season of 4.
+pub const sales: List<F64> = [12, 15, 14, 18, 21, 20, 21, 27, 29, 31, 30, 32, 37, 40, 41, 43]
+
+// An exact pattern with period 4, on a line that rises by 2 a step.
+pub const rising_pattern: List<F64> = [10, 22, 19, 11, 18, 30, 27, 19, 26, 38, 35, 27, 34, 46]
 
 // Each of these is a larger percentage up on the one before.
 pub const quickening: List<F64> = [100, 102, 107, 113, 122, 135, 153, 175, 205, 246, 301, 374]

@@ -1,4 +1,4 @@
-import ../samples { airline, days, noise, summed }
+import ../samples { days, log_passengers, noise, summed }
 
 // The strength as NOTES.md defines it.
 fn plain_strength(values: [F64], period: Int) -> F64 {
@@ -27,7 +27,7 @@ fn squares_about_mean(values: [F64]) -> F64 {
 }
 
 test "the well-known series have their strengths" {
-  expect test_for_season(airline(), 12, 0.0).strength.is_near(0.927, 1e-3)
+  expect test_for_season(log_passengers(), 12, 0.0).strength.is_near(0.927, 1e-3)
   expect test_for_season(days, 7, 0.0).strength.is_near(0.989, 1e-3)
 }
 

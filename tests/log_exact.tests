@@ -1,8 +1,6 @@
 // Asks for the log scale for series that go on exactly without it.
 import arima { Limits, Report }
-import ../samples { all_near, seasonal_order }
-
-const rising: List<F64> = [10, 22, 19, 11, 18, 30, 27, 19, 26, 38, 35, 27, 34, 46]
+import ../samples { all_near, rising_pattern, seasonal_order }
 
 fn counting(first: Int, last: Int) -> List<F64> {
   List.filled_by(last - first + 1, at => F64(first + at))
@@ -14,7 +12,7 @@ fn expect_exactly(report: Report, expected: [F64]) {
 }
 
 test "a pattern on a rising line or a level goes on just so" {
-  expect_exactly(arima.build(rising, steps: 4, period: 4, scale: :log), [43, 35, 42, 54])
+  expect_exactly(arima.build(rising_pattern, steps: 4, period: 4, scale: :log), [43, 35, 42, 54])
 
   pattern: List<F64> = [10, 20, 7, 3]
   expect_exactly(arima.build(pattern + pattern + pattern, 4, period: 4, scale: :log), pattern)
@@ -27,8 +25,8 @@ test "so does a line with no period" {
 }
 
 test "a pattern on a falling line stays on the log scale" {
-  falling: List<F64> = [46, 58, 55, 47, 38, 50, 47, 39, 30, 42, 39, 31, 22, 34]
-  Report { model, forecasts, .. } = arima.build(falling, steps: 12, period: 4, scale: :log)
+  series: List<F64> = [46, 58, 55, 47, 38, 50, 47, 39, 30, 42, 39, 31, 22, 34]
+  Report { model, forecasts, .. } = arima.build(series, steps: 12, period: 4, scale: :log)
   expect model.scale == :log
   expect forecasts[0].value.is_near(31.8, 0.1) and forecasts[11].value.is_near(18.5, 0.1)
 }
@@ -38,7 +36,7 @@ test "a line with a bad value is still refused" {
 }
 
 test "a named order stays on the log scale" {
-  expect arima.fit(rising, seasonal_order((0, 0, 0), (0, 1, 0), 4), :log).scale == :log
+  expect arima.fit(rising_pattern, seasonal_order((0, 0, 0), (0, 1, 0), 4), :log).scale == :log
 }
 
 type Pattern = List<u8> where 2 <= it.size <= 13

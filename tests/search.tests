@@ -2,7 +2,7 @@
 import arima { Attempt, Limits, Order, Outcome }
 import math
 import random
-import ../samples { airline, all_near, arma, days, hormone, summed, users }
+import ../samples { all_near, arma, days, hormone, log_passengers, sales, summed, users }
 
 // `base` has the search's differences and period.
 type PlainSearch { series: List<F64>, base: Order, limits: Limits, history: List<Attempt> = [] }
@@ -199,7 +199,6 @@ test "a search looks further only once, even if its checks still fail" {
 }
 
 test "a search that isn't hemmed in looks no further" {
-  sales: List<F64> = [12, 15, 14, 18, 21, 20, 21, 27, 29, 31, 30, 32, 37, 40, 41, 43]
   report = arima.build(sales, 3, Limits { max_p: 2, max_q: 2 })
   expect report.model.order == Order { p: 0, d: 1, q: 0 } and report.model.aicc.is_near(68.59, 0.01)
   expect report.history.size == 7
@@ -207,7 +206,7 @@ test "a search that isn't hemmed in looks no further" {
 
 test "a seasonal search fits just the orders that a plain one does, in the same order" {
   (series, period) = each(
-    (airline()[..35], 12),
+    (log_passengers()[..35], 12),
     (days, 7),
     (hormone[..11], 2),
     (arma(seed: 1, size: 80, ar: [0.0, 0.0, -0.5, 0.0, 0.0, -0.5], ma: [0.4]), 3),

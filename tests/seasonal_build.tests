@@ -1,8 +1,10 @@
 import arima { Limits, Order }
-import ../samples { airline, all_near, days, noise, seasonal_order, summed }
+import ../samples {
+  all_near, days, log_passengers, noise, rising_pattern, sales, seasonal_order, summed,
+}
 
 test "the drift tests are of the series after its seasonal difference" {
-  report = arima.build(airline(), steps: 0, period: 12)
+  report = arima.build(log_passengers(), steps: 0, period: 12)
   expect report.season_test is some(outcome)
     and outcome.strength.is_near(0.927, 1e-3)
     and outcome.is_seasonal
@@ -11,11 +13,11 @@ test "the drift tests are of the series after its seasonal difference" {
 }
 
 test "the airline series gets its well-known model" {
-  report = arima.build(airline(), steps: 13, period: 12)
+  report = arima.build(log_passengers(), steps: 13, period: 12)
   expect "{report.model.order}" == "ARIMA(0,1,1)(0,1,1)[12]"
 
   // tests/seasonal_fit.tests has this model's figures.
-  model = arima.fit(airline(), report.model.order)
+  model = arima.fit(log_passengers(), report.model.order)
   expect report.model == model and report.forecasts == model.forecast(13)
   expect report.checks == model.check_residuals()
 
@@ -41,7 +43,7 @@ test "by default P and Q go up to 2, and D goes up to 1" {
 
 test "three seasons are tested whatever the limit, and get one seasonal difference at most" {
   (max_seasonal_d, seasonal_d) = each((0, 0), (1, 1), (2, 1))
-  report = arima.build(airline()[..36], 0, Limits { max_seasonal_d }, period: 12)
+  report = arima.build(log_passengers()[..36], 0, Limits { max_seasonal_d }, period: 12)
   expect report.season_test is some(outcome)
     and outcome.strength.is_near(0.918, 1e-3)
     and outcome.is_seasonal
@@ -49,15 +51,13 @@ test "three seasons are tested whatever the limit, and get one seasonal differen
 }
 
 test "a season that's too weak for under three periods can still get seasonal terms" {
-  report = arima.build(airline()[..35], steps: 0, period: 12)
+  report = arima.build(log_passengers()[..35], steps: 0, period: 12)
   expect report.season_test is some(outcome)
     and not outcome.is_seasonal
     and report.model.order == seasonal_order((0, 1, 0), (1, 0, 0), 12)
   expect all_near(report.model.seasonal_ar, [0.842], 1e-3)
     and report.model.aicc.is_near(-82.64, 0.01)
 }
-
-const sales: List<F64> = [12, 15, 14, 18, 21, 20, 21, 27, 29, 31, 30, 32, 37, 40, 41, 43]
 
 test "a weak season isn't differenced" {
   report = arima.build(sales, steps: 3, period: 4)
@@ -84,8 +84,7 @@ test "period 1 is no season" {
 }
 
 test "a pattern on a line is an exact fit" {
-  series: List<F64> = [10, 22, 19, 11, 18, 30, 27, 19, 26, 38, 35, 27, 34, 46]
-  report = arima.build(series, steps: 5, period: 4)
+  report = arima.build(rising_pattern, steps: 5, period: 4)
   expect report.season_test == arima.SeasonTest { strength: 1.0, is_seasonal: true }
   expect report.history.map(attempt => attempt.order) == [seasonal_order((0, 0, 0), (0, 1, 0), 4)]
   expect report.model.mean == 8.0 and report.model.aicc == -F64.infinity()

@@ -1,10 +1,10 @@
 import arima { Period }
 import sim
 import tasks
-import ../samples { airline, all_near, days, noise, seasonal_order }
+import ../samples { all_near, days, log_passengers, noise, seasonal_order }
 
 test "the airline series gets its well-known fit and forecasts" {
-  model = arima.fit(airline(), seasonal_order((0, 1, 1), (0, 1, 1), 12))
+  model = arima.fit(log_passengers(), seasonal_order((0, 1, 1), (0, 1, 1), 12))
   expect all_near(model.ma + model.seasonal_ma, [-0.402, -0.557], 1e-3) and model.mean is none
   expect model.aicc.is_near(-483.20, 0.01) and model.residuals.size == 131
 
@@ -19,7 +19,7 @@ test "the airline series gets its well-known fit and forecasts" {
 }
 
 test "a seasonal coefficient's margin is counted in whole seasons" {
-  model = arima.fit(airline(), seasonal_order((0, 1, 1), (1, 0, 0), 12))
+  model = arima.fit(log_passengers(), seasonal_order((0, 1, 1), (1, 0, 0), 12))
   expect model.is_stable() and all_near(model.seasonal_ar, [0.930], 1e-3)
   expect model.mean is none and model.aicc.is_near(-470.22, 0.01)
 
@@ -27,7 +27,10 @@ test "a seasonal coefficient's margin is counted in whole seasons" {
 }
 
 test "each seasonal term or difference needs another season of values" {
-  expect arima.fit(airline()[..29], seasonal_order((0, 1, 1), (0, 1, 1), 12)) fails :too_short(30)
+  expect arima.fit(
+    log_passengers()[..29],
+    seasonal_order((0, 1, 1), (0, 1, 1), 12),
+  ) fails :too_short(30)
   expect arima.fit(days, seasonal_order((1, 2, 3), (2, 1, 2), 7)) fails :too_short(45)
   expect arima.fit(days[..11], seasonal_order((0, 0, 0), (0, 1, 0), 7)).residuals.size == 4
 
