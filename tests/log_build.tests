@@ -1,9 +1,6 @@
 import arima { Forecast, Limits, Order }
 import ../samples { all_near, days, hormone, noise, passengers, quickening, seasonal_order, users }
-
-fn figures(forecast: Forecast) -> List<F64> {
-  [forecast.value, forecast.low, forecast.high, forecast.standard_error]
-}
+import ./helpers { figures }
 
 test "the airline counts get their well-known model" {
   report = arima.build(passengers, steps: 12, period: 12, scale: :log)
@@ -11,11 +8,12 @@ test "the airline counts get their well-known model" {
   expect report.season_test is some(outcome) and outcome.strength.is_near(0.927, 1e-3)
   expect "{model.order}" == "ARIMA(0,1,1)(0,1,1)[12]" and model.scale == :log
   expect model.aicc.is_near(-483.20, 0.01) and model.noise_deviation.is_near(0.0370, 1e-4)
-  expect all_near(figures(report.forecasts[0]), [450.4, 418.9, 484.3, 16.7], 0.1)
-  expect all_near(figures(report.forecasts[11]), [477.2, 406.2, 560.7, 39.2], 0.1)
+  expect all_near(figures(report.forecasts[0]), [450.4, 418.9, 484.3], 0.1)
+  expect all_near(figures(report.forecasts[11]), [477.2, 406.2, 560.7], 0.1)
+  expect all_near([0, 11].map(at => report.forecasts[at].standard_error), [16.7, 39.2], 0.1)
 
   expect model == arima.fit(passengers, seasonal_order((0, 1, 1), (0, 1, 1), 12), :log)
-  expect all_near(figures(model.forecast(1, 0.8)[0])[..3], [450.4, 429.6, 472.3], 0.1)
+  expect all_near(figures(model.forecast(1, 0.8)[0]), [450.4, 429.6, 472.3], 0.1)
 }
 
 // The mean absolute error, and how many of the true values are inside their intervals.
@@ -59,7 +57,7 @@ test "a series that quickens isn't forecast to quicken for good" {
   report = arima.build(quickening, steps: 1, scale: :log)
   expect report.model.mean is none and report.model.order == Order { p: 1, d: 2, q: 0 }
   expect report.model.aicc.is_near(-54.72, 0.01) and not report.checks.looks_like_noise
-  expect all_near(figures(report.forecasts[0])[..3], [470.9, 460.3, 481.7], 0.1)
+  expect all_near(figures(report.forecasts[0]), [470.9, 460.3, 481.7], 0.1)
 }
 
 fn expect_exact_doubling(report: arima.Report, expected: [F64]) {

@@ -1,6 +1,7 @@
 // Asks for the log scale for series that go on exactly without it.
 import arima { Limits, Report }
 import ../samples { all_near, rising_pattern, seasonal_order }
+import ./helpers { figures }
 
 fn counting(first: Int, last: Int) -> List<F64> {
   List.filled_by(last - first + 1, at => F64(first + at))
@@ -129,8 +130,7 @@ test "an exact line that passes the largest float is refused, and doesn't fall b
 test "a line so short that it tests as steady stays on the log scale" {
   Report { model, forecasts, .. } = arima.build([10, 20, 30, 40], steps: 1, scale: :log)
   expect "{model.order}" == "ARIMA(0,0,0)" and model.scale == :log
-  next = forecasts[0]
-  expect all_near([next.value, next.low, next.high], [22.13, 6.81, 71.91], 0.01)
+  expect all_near(figures(forecasts[0]), [22.13, 6.81, 71.91], 0.01)
 
   longer = arima.build([10, 20, 30, 40, 50], steps: 1, scale: :log)
   expect "{longer.model.order}" == "ARIMA(0,1,0)"

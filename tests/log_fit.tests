@@ -1,15 +1,6 @@
 import arima { Forecast, Order }
-import ../samples { all_near, days, hormone, noise, passengers, quickening, seasonal_order, users }
-
-const mean_only = Order { p: 0, d: 0, q: 0 }
-
-test "the airline counts are forecast again at any confidence" {
-  model = arima.fit(passengers, seasonal_order((0, 1, 1), (0, 1, 1), 12), :log)
-  expect model.aicc.is_near(-483.20, 0.01) and model.noise_deviation.is_near(0.0370, 1e-4)
-
-  next = model.forecast(1, confidence: 0.8)[0]
-  expect all_near([next.value, next.low, next.high], [450.4, 429.6, 472.3], 0.1)
-}
+import ../samples { days, hormone, noise, passengers, quickening, seasonal_order, users }
+import ./helpers { mean_only }
 
 test "a model says which scale it's on" {
   expect arima.fit(hormone, mean_only).scale == :original

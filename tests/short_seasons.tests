@@ -1,14 +1,13 @@
 // Builds from fewer than three periods of values.
-import arima { Forecast, Report }
+import arima { Report }
 import ../samples { all_near, noise, passengers, shop }
+import ./helpers { figures }
 
 fn has_season(report: Report, strength: F64, tolerance: F64) -> Bool {
   report.season_test is some(outcome)
     and outcome.is_seasonal
     and outcome.strength.is_near(strength, tolerance)
 }
-
-fn figures(forecast: Forecast) -> List<F64> { [forecast.value, forecast.low, forecast.high] }
 
 test "the shop's next December is like its other two" {
   report = arima.build(shop, steps: 1, period: 12)

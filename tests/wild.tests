@@ -1,7 +1,6 @@
 import arima { Order }
 import ../samples { all_near, passengers, seasonal_order, shop }
-
-const mean_only = Order { p: 0, d: 0, q: 0 }
+import ./helpers { figures, mean_only }
 
 fn mistyped(series: [F64], at: Size, value: F64) -> List<F64> {
   series[..at] + [value] + series[at + 1..]
@@ -87,6 +86,5 @@ test "a wild first value has no residual of its own, so the next is flagged" {
 test "the one change in a series that stands still is flagged" {
   model = arima.fit(List.filled(8, 20.0) + List.filled(4, 21.0), Order { p: 0, d: 1, q: 0 })
   expect model.mean is none and model.check_residuals().wild_index == 8
-  next = model.forecast(1)[0]
-  expect all_near([next.value, next.low, next.high], [21.00, 20.41, 21.59], 0.01)
+  expect all_near(figures(model.forecast(1)[0]), [21.00, 20.41, 21.59], 0.01)
 }
