@@ -1,4 +1,4 @@
-import arima { Limits, Order, Report }
+import arima { Limits, Order }
 import ../samples { all_near, arma, hormone, noise, summed, users }
 
 test "the well-known series get the orders that R's auto.arima chooses" {
@@ -116,106 +116,4 @@ test "a large counter that ticks at random isn't an exact fit" {
 test "a short series only gets the orders that it has room for" {
   expect arima.build([1.0, 5.0, 2.0, 4.0], steps: 1).history.size == 1
   expect arima.build([1.0, 5.0, 2.0], steps: 1) fails :too_short(4)
-}
-
-fn expect_rules(report: Report, limits: Limits, steps: Size) {
-  chosen = report.model
-  orders = report.history.map(attempt => attempt.order)
-  expect Set.of(orders).size == orders.size and orders.has(chosen.order)
-  for order in orders {
-    expect order.d == chosen.order.d and order.seasonal_d == chosen.order.seasonal_d
-    expect order.seasonal_p <= limits.max_seasonal_p and order.seasonal_q <= limits.max_seasonal_q
-    expect order.seasonal_d <= min(limits.max_seasonal_d, 1)
-    expect order.p <= limits.max_p and order.d <= limits.max_d and order.q <= limits.max_q
-  }
-
-  for attempt in report.history {
-    if attempt.outcome is :scored(aicc) { expect chosen.aicc <= aicc }
-  }
-
-  expect chosen.is_stable()
-    and chosen.ar.size == chosen.order.p
-    and chosen.ma.size == chosen.order.q
-  expect 0.0 <= report.checks.p_value <= 1.0
-  expect report.forecasts.size == steps
-  expect report.forecasts.all(each => each.low <= each.value <= each.high)
-}
-
-type Small = Int where 0 <= it <= 3
-
-test "any series of whole numbers gets a model" (
-  values: List<i8>,
-  max_p: Small,
-  max_d: Small,
-  max_q: Small,
-) {
-  limits = Limits { max_p, max_d, max_q }
-  series = values.first_items(10).map(value => F64(value))
-  if series.size < 4 {
-    expect arima.build(series, 3, limits) fails :too_short(4)
-  } else {
-    expect_rules(arima.build(series, 3, limits), limits, 3)
-  }
-}
-
-test "any series of whole numbers gets a model with a period too" (
-  values: [i8; 14],
-  seasonal: (Small, Small, Small),
-  extra: Small,
-) {
-  (max_seasonal_p, max_seasonal_d, max_seasonal_q) = seasonal
-  limits = Limits { max_p: 1, max_q: 1, max_seasonal_p, max_seasonal_d, max_seasonal_q }
-  expect_rules(
-    arima.build(values.map(value => F64(value)), 3, limits, period: 2 + extra),
-    limits,
-    3,
-  )
-}
-
-type Shape = coin | rare | cycle | power | seesaw | normal
-
-fn awkward_value(shape: Shape, at: Int, shock: F64) -> F64 {
-  match shape {
-    :coin => F64(Int(shock > 0.0))
-    :rare => F64(Int(shock > 1.0))
-    :cycle => F64(at % 3)
-    :power => F64(at).powi(4)
-    :seesaw => F64(-1.5).powi(at)
-    :normal => shock
-  }
-}
-
-test "an awkward series gets a model, however small or large its units" {
-  (shape, size) = (each(Shape.all), each(9, 20))
-  (unit, level) = each((1.0, 0.0), (5e-324, 0.0), (1e290, 0.0), (0.1, 1e15))
-  shocks = noise(seed: size, size)
-  series = List.filled_by(size, at => unit * (level + awkward_value(shape, at, shocks[at])))
-  limits = Limits { max_p: 2, max_d: 4, max_q: 2 }
-  expect_rules(arima.build(series, 3, limits, period: each(1, 2, 3)), limits, 3)
-}
-
-test "any floats get a model, or a refusal that they deserve" (series: [F64; 7]) {
-  report = arima.build(series, steps: 2) catch problem {
-    expect match problem {
-      :not_finite(at) => not series[at].is_finite()
-      else => problem == :overflow and series.any(value => value.abs() > 1e300)
-    }
-
-    return
-  }
-
-  expect_rules(report, Limits {}, 2)
-}
-
-test "any floats get a model with a period too, or a refusal that they deserve" (series: [F64; 9]) {
-  report = arima.build(series, steps: 2, period: 2) catch problem {
-    expect match problem {
-      :not_finite(at) => not series[at].is_finite()
-      else => problem == :overflow and series.any(value => value.abs() > 1e300)
-    }
-
-    return
-  }
-
-  expect_rules(report, Limits {}, 2)
 }

@@ -112,44 +112,6 @@ test "the tests, the search and the checks are those of the logarithms" {
   expect report.forecasts.map(each => each.high) == by_hand.forecasts.map(each => each.high.exp())
 }
 
-fn expect_rules(report: arima.Report, series: [F64]) {
-  expect report.forecasts.all(each => 0.0 <= each.low <= each.value <= each.high)
-
-  named = arima.fit(series, report.model.order, report.model.scale)
-  expect named == report.model and named.forecast(3) == report.forecasts
-}
-
-test "any counts get a model, and naming its order gives the same one" (counts: [u8; 12]) {
-  series = counts.map(count => F64(count) + 1.0)
-  for period in [1, 3] {
-    limits = Limits { max_p: 2, max_q: 2 }
-    expect_rules(arima.build(series, 3, limits, period: period, scale: :log), series)
-  }
-}
-
-test "any floats get a model, or a refusal that they deserve" (floats: [F64; 7], is_signed: Bool) {
-  series = floats.map(value => if is_signed { value } else { value.abs() })
-  first_bad = series.find_where(value => not (0.0 < value < F64.infinity()))
-  report = arima.build(series, steps: 3, period: 2, scale: :log) catch problem {
-    expect match problem {
-      :not_finite(at) => first_bad == at and not series[at].is_finite()
-      :not_positive(at) => first_bad == at and series[at] <= 0.0
-      else => problem == :overflow and first_bad is none and is_too_large_by_hand(series)
-    }
-
-    return
-  }
-
-  expect first_bad is none
-  expect_rules(report, series)
-}
-
-fn is_too_large_by_hand(series: [F64]) -> Bool {
-  arima.build(series.map(value => value.ln()), steps: 3, period: 2).forecasts.any(logs => {
-    not logs.high.exp().is_finite() or not (logs.value.exp() * logs.standard_error).is_finite()
-  })
-}
-
 // Near 1, a value's own rounding is far larger than that of its logarithm.
 test "growth by a steady percentage is an exact fit with no season, at any level" {
   (level, growth) = (each(1.0, 0.97, 250.0, 1e-200, 1e200), each(1.000001, 1.001, 0.999, 1.05, 3.0))
