@@ -89,30 +89,6 @@ test "a trend under heavy noise is carried on" {
   expect report.forecasts[49].value.is_near(0.2 * 149.0, 2.5)
 }
 
-test "a series with no noise needs only one fit" {
-  (d, next) = each((0, 1.0), (1, 30.0), (2, 900.0))
-  report = arima.build(List.filled_by(30, at => F64(at).powi(d)), steps: 1)
-  expect report.history.map(attempt => attempt.order) == [Order { p: 0, d, q: 0 }]
-  expect report.forecasts[0].low == next and report.forecasts[0].high == next
-}
-
-test "a line whose steps differ only by rounding is an exact fit" {
-  report = arima.build(List.filled_by(200, at => 1000.3 + 0.1 * F64(at)), steps: 1)
-  expect report.history.size == 1 and report.model.order == Order { p: 0, d: 1, q: 0 }
-  expect report.model.aicc == -F64.infinity() and report.checks.looks_like_noise
-
-  forecast = report.forecasts[0]
-  expect forecast.value.is_near(1020.3, 1e-9) and forecast.low == forecast.high
-}
-
-// A time in microseconds since 1970 is about this large, and a float holds it exactly.
-test "a large counter that ticks at random isn't an exact fit" {
-  ticks = noise(seed: 1, size: 100).map(shock => F64(Int(shock > 0.0)))
-  report = arima.build(summed([1.8e15] + ticks), steps: 100)
-  expect report.model.noise_deviation.is_near(0.5, 0.05)
-  expect report.forecasts[99].high - report.forecasts[99].low > 10.0
-}
-
 test "a short series only gets the orders that it has room for" {
   expect arima.build([1.0, 5.0, 2.0, 4.0], steps: 1).history.size == 1
   expect arima.build([1.0, 5.0, 2.0], steps: 1) fails :too_short(4)

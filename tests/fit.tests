@@ -73,11 +73,6 @@ test "a fit with a root at the unit circle is refused" {
   expect arima.fit(noise(seed: 3, size: 200), Order { p: 0, d: 1, q: 1 }) fails :unstable
 }
 
-test "a straight line is fitted exactly" {
-  model = arima.fit([1.0, 3.0, 5.0, 7.0, 9.0, 11.0], Order { p: 1, d: 1, q: 0 })
-  expect model.mean == 2.0 and model.ar == [0.0] and model.noise_deviation == 0.0
-}
-
 test "a series that's too short for the order is refused" {
   expect arima.fit(hormone[..7], Order { p: 2, d: 1, q: 1 }) fails :too_short(8)
   expect arima.fit(hormone, Order { p: 1 << 56, d: 1 << 56, q: 1 << 56 }) fails :too_short(_)

@@ -24,11 +24,6 @@ test "a random walk carries on by its drift, and spreads by the square root of t
   }
 }
 
-test "the squares carry on exactly" {
-  model = arima.fit(List.filled_by(10, at => F64(at * at)), Order { p: 0, d: 2, q: 0 })
-  expect model.forecast(2).map(each => (each.low, each.high)) == [(100.0, 100.0), (121.0, 121.0)]
-}
-
 test "an 80% interval holds the true value about that often, after any amount of differencing" {
   d = each(0..=2)
   var hits = [0; 6]

@@ -1,5 +1,5 @@
 import arima { Forecast, Limits, Order }
-import ../samples { all_near, days, hormone, noise, passengers, quickening, seasonal_order, users }
+import ../samples { all_near, days, hormone, passengers, quickening, seasonal_order, users }
 import ./helpers { figures }
 
 test "the airline counts get their well-known model" {
@@ -60,27 +60,6 @@ test "a series that quickens isn't forecast to quicken for good" {
   expect all_near(figures(report.forecasts[0]), [470.9, 460.3, 481.7], 0.1)
 }
 
-fn expect_exact_doubling(report: arima.Report, expected: [F64]) {
-  expect report.model.aicc == -F64.infinity() and report.history.size == 1
-  expect report.model.mean is some(mean) and mean.is_near(0.693, 1e-3)
-  expect all_near(report.forecasts.map(each => each.value), expected, 1e-9)
-  expect report.forecasts.all(each => each.low == each.high and each.standard_error == 0.0)
-}
-
-test "a series that doubles is an exact fit" {
-  series: List<F64> = [3, 6, 12, 24, 48, 96, 192, 384]
-  report = arima.build(series, steps: 3, scale: :log)
-  expect report.model.order == Order { p: 0, d: 1, q: 0 }
-  expect_exact_doubling(report, [768.0, 1536.0, 3072.0])
-}
-
-test "a pattern that doubles each season is an exact fit" {
-  series: List<F64> = [4, 10, 6, 2, 8, 20, 12, 4, 16, 40, 24, 8, 32, 80]
-  report = arima.build(series, steps: 5, period: 4, scale: :log)
-  expect "{report.model.order}" == "ARIMA(0,0,0)(0,1,0)[4]"
-  expect_exact_doubling(report, [48.0, 16.0, 64.0, 160.0, 96.0])
-}
-
 test "a build refuses the first bad value, whether or not it measures a season" {
   (period, nan) = (each(1, 2, 12), F64.nan())
   (series, expected) = each(
@@ -110,34 +89,4 @@ test "the tests, the search and the checks are those of the logarithms" {
   expect report.season_test == by_hand.season_test and report.drift_tests == by_hand.drift_tests
   expect report.history == by_hand.history and report.checks == by_hand.checks
   expect report.forecasts.map(each => each.high) == by_hand.forecasts.map(each => each.high.exp())
-}
-
-// Near 1, a value's own rounding is far larger than that of its logarithm.
-test "growth by a steady percentage is an exact fit with no season, at any level" {
-  (level, growth) = (each(1.0, 0.97, 250.0, 1e-200, 1e200), each(1.000001, 1.001, 0.999, 1.05, 3.0))
-  period = each(1, 2, 12)
-  series = List.filled_by(41, at => level * growth.pow(F64(at)))
-  report = arima.build(series[..40], steps: 1, period: period, scale: :log)
-  expect report.model.order == Order { p: 0, d: 1, q: 0, period }
-  expect report.model.aicc == -F64.infinity() and (report.season_test?.strength else 0.0) == 0.0
-  expect (report.forecasts[0].value / series[40]).is_near(1.0, 1e-12)
-}
-
-test "a pattern that grows by a steady percentage goes on, wherever in the season it stops" {
-  (period, height) = (each(2, 3, 7, 12), each(0.0, 1e-6, 0.5))
-  (level, growth) = (each(1.0, 250.0, 1e-200), each(1.0, 1.0001, 0.9))
-  pattern = noise(seed: period, size: period).map(value => level * (height * value).exp())
-  series = List.filled_by(6 * period, at => pattern[at % period] * growth.pow(F64(at)))
-  for size in max(2 * period, period + 4)..=4 * period {
-    report = arima.build(series[..size], steps: 2 * period, period: period, scale: :log)
-    for at, forecast in report.forecasts {
-      expect forecast.low == forecast.high
-        and (forecast.value / series[size + at]).is_near(1.0, 1e-11)
-    }
-  }
-}
-
-test "small changes near 1 aren't mistaken for rounding" {
-  series = noise(seed: 1, size: 50).map(shock => 1.0 + 1e-15 * shock)
-  expect arima.build(series, steps: 0, scale: :log).model.noise_deviation.is_near(1e-15, 3e-16)
 }

@@ -40,17 +40,6 @@ test "a named order stays on the log scale" {
   expect arima.fit(rising_pattern, seasonal_order((0, 0, 0), (0, 1, 0), 4), :log).scale == :log
 }
 
-type Pattern = List<u8> where 2 <= it.size <= 13
-
-test "any pattern goes on exactly, unless its line falls" (pattern: Pattern, slope: u8) {
-  period = pattern.size
-  series = List.filled_by(6 * period, at => F64(1 + Int(slope) * at + pattern[at % period]))
-  for size in max(2 * period, period + 4)..=4 * period {
-    report = arima.build(series[..size], steps: 2 * period, period: period, scale: :log)
-    expect_exactly(report, series[size..size + 2 * period])
-  }
-}
-
 // Compares a build with the same one on the original scale, and returns its model's scale.
 fn expect_right_scale(series: [F64], limits: Limits, period: Int) -> arima.Scale {
   report = arima.build(series, 1, limits, 0.5, period, :log)

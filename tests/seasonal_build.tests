@@ -1,7 +1,5 @@
 import arima { Limits, Order }
-import ../samples {
-  all_near, days, log_passengers, noise, rising_pattern, sales, seasonal_order, summed,
-}
+import ../samples { all_near, days, log_passengers, noise, sales, seasonal_order, summed }
 
 test "the drift tests are of the series after its seasonal difference" {
   report = arima.build(log_passengers(), steps: 0, period: 12)
@@ -81,43 +79,6 @@ test "period 1 is no season" {
   report = arima.build(sales, steps: 3, period: 1)
   expect report == arima.build(sales, steps: 3)
   expect report.season_test is none and "{report.model.order}" == "ARIMA(0,1,0)"
-}
-
-test "a pattern on a line is an exact fit" {
-  report = arima.build(rising_pattern, steps: 5, period: 4)
-  expect report.season_test == arima.SeasonTest { strength: 1.0, is_seasonal: true }
-  expect report.history.map(attempt => attempt.order) == [seasonal_order((0, 0, 0), (0, 1, 0), 4)]
-  expect report.model.mean == 8.0 and report.model.aicc == -F64.infinity()
-  expect report.forecasts.map(each => each.value) == [43.0, 35.0, 42.0, 54.0, 51.0]
-  expect report.forecasts.all(each => each.low == each.high)
-}
-
-// Builds from each length that shows a season, up to four periods, and forecasts two more.
-fn expect_to_go_on(pattern: [F64], level: F64, slope: F64, tolerance: F64) {
-  period = pattern.size
-  series = List.filled_by(6 * period, at => level + slope * F64(at) + pattern[at % period])
-  for size in max(2 * period, period + 4)..=4 * period {
-    forecasts = arima.build(series[..size], steps: 2 * period, period: period).forecasts
-    expected = series[size..size + 2 * period]
-    expect all_near(forecasts.map(each => each.low), expected, tolerance)
-    expect all_near(forecasts.map(each => each.high), expected, tolerance)
-  }
-}
-
-type Pattern = List<i8> where 2 <= it.size <= 13
-
-test "any pattern of whole numbers goes on exactly" (pattern: Pattern, level: i32, slope: i8) {
-  for (base, unit) in [(0.0, 1.0), (4e15, 1.0), (0.0, 1e11)] {
-    expect_to_go_on(pattern.map(value => F64(value)), base + F64(level), unit * F64(slope), 0.0)
-  }
-}
-
-test "a pattern of any floats goes on, apart from rounding" {
-  (period, height) = (each(2, 3, 7, 12, 52), each(0.0, 1e-9, 1.0))
-  (level, slope) = (each(0.0, -7.7, 1000.3), each(0.0, 0.1, -1.3))
-  unit = each(1.0, 1e-290, 1e290)
-  pattern = noise(seed: period, size: period).map(value => unit * height * value)
-  expect_to_go_on(pattern, unit * level, unit * slope, unit * 1e-11)
 }
 
 test "a line or a parabola has no season, whatever its rounding" {

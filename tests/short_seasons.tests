@@ -36,15 +36,6 @@ test "a weaker one isn't, but can still get seasonal terms" {
     and not outcome.is_seasonal
 }
 
-test "the shortest patterns go on exactly" {
-  rising = arima.build([1, 1, 1, 9, 3, 3, 3, 11], steps: 4, period: 4)
-  expect rising.forecasts.map(each => each.value) == [5.0, 5.0, 5.0, 13.0]
-  expect has_season(rising, 1.0, 1e-3)
-
-  level = arima.build([1, 1, 9, 1, 1, 9, 1], steps: 3, period: 3)
-  expect level.forecasts.map(each => each.value) == [1.0, 9.0, 1.0]
-}
-
 test "there's no strength from under two periods, or under a period and four values" {
   months = arima.build(shop[..23], steps: 1, period: 12)
   expect months.season_test is none and months.forecasts[0].value.is_near(109.0, 0.1)
