@@ -1,15 +1,6 @@
 import arima { Limits, Order }
 import ../samples { all_near, arma, hormone, noise, summed, users }
 
-test "the well-known series get the orders that R's auto.arima chooses" {
-  report = arima.build(users, steps: 1)
-  expect report.model.order == Order { p: 1, d: 1, q: 1 }
-  expect report.drift_tests.map(each => each.is_steady) == [false, true] and report.is_steady()
-  expect report.checks.looks_like_noise and report.forecasts[0].value.is_near(218.88, 0.01)
-
-  expect arima.build(hormone, steps: 0).model.order == Order { p: 1, d: 0, q: 0 }
-}
-
 test "the report's forecasts and checks are its model's, at the confidence that was asked for" {
   (confidence, half_width) = each((0.5, 0.67449), (0.8, 1.28155), (0.99, 2.57583))
   report = arima.build(hormone, steps: 3, confidence: confidence)

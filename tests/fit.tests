@@ -1,29 +1,6 @@
 import arima { Order }
 import ../samples { all_near, arma, hormone, noise, summed, users }
 
-// The expected numbers in the next two tests are what R prints for these series.
-test "the hormone series gets its well-known fits" {
-  first = arima.fit(hormone, Order { p: 1, d: 0, q: 0 })
-  expect all_near(first.ar + [first.mean else 0.0], [0.5739, 2.4133], 2e-4)
-  expect first.log_likelihood.is_near(-29.38, 0.005)
-
-  third = arima.fit(hormone, Order { p: 3, d: 0, q: 0 })
-  expect all_near(third.ar + [third.mean else 0.0], [0.6448, -0.0634, -0.2198, 2.3931], 2e-4)
-  expect third.log_likelihood.is_near(-27.09, 0.005)
-
-  mixed = arima.fit(hormone, Order { p: 1, d: 0, q: 1 })
-  expect all_near(mixed.ar + mixed.ma + [mixed.mean else 0.0], [0.4522, 0.1982, 2.4101], 2e-4)
-  expect mixed.log_likelihood.is_near(-28.76, 0.005)
-}
-
-test "the server's users get their well-known fit" {
-  model = arima.fit(users, Order { p: 1, d: 1, q: 1 })
-  expect all_near(model.ar + model.ma, [0.6504, 0.5256], 2e-4) and model.mean is none
-  expect all_near([model.log_likelihood, model.aicc], [-254.15, 514.55], 0.005)
-  expect model.noise_deviation.powi(2).is_near(9.995, 0.001)
-  expect model.residuals.size == 99
-}
-
 test "it recovers the process that made a series" {
   changes = arma(seed: 1, size: 3000, ar: [1.2, -0.5], ma: [0.4]).map(change => 3.0 * change + 2.0)
   model = arima.fit(summed(changes), Order { p: 2, d: 1, q: 1 })

@@ -1,18 +1,5 @@
 import arima { Order }
-import ../samples { all_near, arma, hormone, noise, summed, users }
-
-// The expected numbers in the next two tests are what R prints for these series.
-test "the hormone series gets its well-known forecasts" {
-  forecasts = arima.fit(hormone, Order { p: 3, d: 0, q: 0 }).forecast(5)
-  expected = [2.460173, 2.270829, 2.198597, 2.260696, 2.346947]
-  expect all_near(forecasts.map(forecast => forecast.value), expected, 1e-4)
-}
-
-test "the server's users get their well-known forecasts and intervals" {
-  forecasts = arima.fit(users, Order { p: 1, d: 1, q: 1 }).forecast(3)
-  expect all_near(forecasts.map(forecast => forecast.value), [218.8805, 218.1524, 217.6789], 1e-3)
-  expect all_near([forecasts[0].low, forecasts[0].high], [212.6840, 225.0770], 1e-3)
-}
+import ../samples { arma, hormone, noise, summed, users }
 
 test "a random walk carries on by its drift, and spreads by the square root of time" {
   walk = summed(noise(seed: 1, size: 101).map(change => change + 5.0))

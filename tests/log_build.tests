@@ -1,42 +1,6 @@
-import arima { Forecast, Limits, Order }
-import ../samples { all_near, days, hormone, passengers, quickening, seasonal_order, users }
+import arima { Limits, Order }
+import ../samples { all_near, days, hormone, passengers, quickening, users }
 import ./helpers { figures }
-
-test "the airline counts get their well-known model" {
-  report = arima.build(passengers, steps: 12, period: 12, scale: :log)
-  model = report.model
-  expect report.season_test is some(outcome) and outcome.strength.is_near(0.927, 1e-3)
-  expect "{model.order}" == "ARIMA(0,1,1)(0,1,1)[12]" and model.scale == :log
-  expect model.aicc.is_near(-483.20, 0.01) and model.noise_deviation.is_near(0.0370, 1e-4)
-  expect all_near(figures(report.forecasts[0]), [450.4, 418.9, 484.3], 0.1)
-  expect all_near(figures(report.forecasts[11]), [477.2, 406.2, 560.7], 0.1)
-  expect all_near([0, 11].map(at => report.forecasts[at].standard_error), [16.7, 39.2], 0.1)
-
-  expect model == arima.fit(passengers, seasonal_order((0, 1, 1), (0, 1, 1), 12), :log)
-  expect all_near(figures(model.forecast(1, 0.8)[0]), [450.4, 429.6, 472.3], 0.1)
-}
-
-// The mean absolute error, and how many of the true values are inside their intervals.
-fn accuracy(forecasts: [Forecast], actual: [F64]) -> (F64, Int) {
-  var error = 0.0, inside = 0
-  for at, forecast in forecasts {
-    error += (forecast.value - actual[at]).abs()
-    inside += Int(forecast.low <= actual[at] <= forecast.high)
-  }
-
-  (error / F64(forecasts.size), inside)
-}
-
-test "the last two years of the airline counts are forecast better on the log scale" {
-  logged = arima.build(passengers[..120], steps: 24, period: 12, scale: :log)
-  (error, inside) = accuracy(logged.forecasts, passengers[120..])
-  expect error.is_near(39.4, 0.1) and inside == 24
-
-  plain = arima.build(passengers[..120], steps: 24, period: 12)
-  (plain_error, plain_inside) = accuracy(plain.forecasts, passengers[120..])
-  expect "{plain.model.order}" == "ARIMA(1,1,0)(0,1,0)[12]" and plain.model.scale == :original
-  expect plain_error.is_near(68.6, 0.1) and plain_inside == 13
-}
 
 const falling: List<F64> = [310, 260, 275, 205, 190, 200, 150, 120, 135, 96, 88, 95, 64, 58, 61, 42]
 

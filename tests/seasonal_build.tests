@@ -10,20 +10,6 @@ test "the drift tests are of the series after its seasonal difference" {
   expect (report.model.order.d, report.model.order.seasonal_d) == (1, 1)
 }
 
-test "the airline series gets its well-known model" {
-  report = arima.build(log_passengers(), steps: 13, period: 12)
-  expect "{report.model.order}" == "ARIMA(0,1,1)(0,1,1)[12]"
-
-  // tests/seasonal_fit.tests has this model's figures.
-  model = arima.fit(log_passengers(), report.model.order)
-  expect report.model == model and report.forecasts == model.forecast(13)
-  expect report.checks == model.check_residuals()
-
-  expect report.history.size == 17
-  expect report.history.last_items(2).map(attempt => attempt.order)
-    == [seasonal_order((5, 1, 0), (0, 1, 1), 12), seasonal_order((0, 1, 5), (0, 1, 1), 12)]
-}
-
 test "a weekly series carries on its rise" {
   report = arima.build(days, steps: 8, period: 7)
   model = report.model

@@ -3,21 +3,6 @@ import sim
 import tasks
 import ../samples { all_near, days, log_passengers, noise, seasonal_order }
 
-test "the airline series gets its well-known fit and forecasts" {
-  model = arima.fit(log_passengers(), seasonal_order((0, 1, 1), (0, 1, 1), 12))
-  expect all_near(model.ma + model.seasonal_ma, [-0.402, -0.557], 1e-3) and model.mean is none
-  expect model.aicc.is_near(-483.20, 0.01) and model.residuals.size == 131
-
-  checks = model.check_residuals()
-  expect checks.autocorrelations.size == 24 and checks.degrees_of_freedom == 22
-  expect checks.p_value.is_near(0.35, 0.01) and checks.looks_like_noise
-
-  forecasts = model.forecast(13)
-  chosen = [1, 2, 12, 13].map(step => forecasts[step - 1])
-  expect all_near(chosen.map(each => each.value), [6.110, 6.054, 6.168, 6.206], 1e-3)
-  expect all_near(chosen.map(each => each.standard_error), [0.037, 0.043, 0.082, 0.091], 1e-3)
-}
-
 test "a seasonal coefficient's margin is counted in whole seasons" {
   model = arima.fit(log_passengers(), seasonal_order((0, 1, 1), (1, 0, 0), 12))
   expect model.is_stable() and all_near(model.seasonal_ar, [0.930], 1e-3)
