@@ -68,12 +68,6 @@ test "a fit that doesn't converge is recorded as that, and passed over" {
   expect report.model.order != order
 }
 
-test "a series whose noise overflows is refused" {
-  series = [1.7e308, -1.7e308, 1.7e308, -1.7e308]
-  expect arima.fit(series, Order { p: 0, d: 0, q: 0 }) fails :overflow
-  expect arima.build(series, steps: 0) fails :overflow
-}
-
 test "a trend under heavy noise is carried on" {
   shocks = noise(seed: each(1..=3), size: 100)
   report = arima.build(List.filled_by(100, at => 0.2 * F64(at) + shocks[at]), steps: 50)

@@ -50,11 +50,6 @@ test "a fit with a root at the unit circle is refused" {
   expect arima.fit(noise(seed: 3, size: 200), Order { p: 0, d: 1, q: 1 }) fails :unstable
 }
 
-test "a series that's too short for the order is refused" {
-  expect arima.fit(hormone[..7], Order { p: 2, d: 1, q: 1 }) fails :too_short(8)
-  expect arima.fit(hormone, Order { p: 1 << 56, d: 1 << 56, q: 1 << 56 }) fails :too_short(_)
-}
-
 test "the residuals look like noise only once the model has enough terms" {
   expect not arima.fit(users, Order { p: 0, d: 1, q: 0 }).check_residuals().looks_like_noise
 

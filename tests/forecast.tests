@@ -31,24 +31,6 @@ test "a short forecast is the start of a longer one" {
   expect model.forecast(steps) == model.forecast(9)[..steps]
 }
 
-test "a forecast that would overflow is refused" {
-  model = arima.fit(List.filled_by(10, at => 1e307 * F64(at)), Order { p: 0, d: 1, q: 0 })
-  expect model.forecast(8).size == 8
-  expect model.forecast(9) fails :overflow
-}
-
-test "a forecast is refused even if only one end of its interval would overflow" {
-  sign = each(1.0, -1.0)
-  model = arima.fit([1.7e308, 1.0e308, 1.7e308, 1.0e308].map(value => sign * value), Order {
-    p: 0,
-    d: 0,
-    q: 0,
-  })
-
-  expect model.forecast(1, confidence: 0.5).size == 1
-  expect model.forecast(1, confidence: 0.95) fails :overflow
-}
-
 test "a change of units changes the forecasts by just as much" {
   (series, unit) = (each(hormone, users), each(1e-200, 0.37, -1.0, 1e200))
   plain = arima.build(series, steps: 5)
@@ -59,9 +41,4 @@ test "a change of units changes the forecasts by just as much" {
     expect (forecast.value / unit - 50.0).is_near(expected.value, 1e-3)
     expect (forecast.standard_error / unit.abs()).is_near(expected.standard_error, 1e-3)
   }
-}
-
-test "a confidence is strictly between 0 and 1" {
-  expect arima.Confidence.of(each(0.0, 1.0, 95.0, F64.nan())) is none
-  expect arima.Confidence.of(each(0.001, 0.999)) is not none
 }

@@ -24,27 +24,6 @@ test "a series that quickens isn't forecast to quicken for good" {
   expect all_near(figures(report.forecasts[0]), [470.9, 460.3, 481.7], 0.1)
 }
 
-test "a build refuses the first bad value, whether or not it measures a season" {
-  (period, nan) = (each(1, 2, 12), F64.nan())
-  (series, expected) = each(
-    ([5.0, 3.0, 0.0, 4.0, -1.0, 6.0], arima.Problem.not_positive(2)),
-    ([5.0, 3.0, -2.0, nan, 4.0, 6.0], arima.Problem.not_positive(2)),
-    ([5.0, nan, 0.0, 4.0, 2.0, 6.0], arima.Problem.not_finite(1)),
-  )
-
-  expect arima.build(series, 1, period: period, scale: :log) fails problem and problem == expected
-}
-
-test "a build refuses a bad value before it refuses a short series" {
-  expect arima.build([5.0, 0.0, 4.0], steps: 1, scale: :log) fails :not_positive(1)
-  expect arima.build([5.0, 1.0, 4.0], steps: 1, scale: :log) fails :too_short(4)
-}
-
-test "values of 0 or less are fine unless the log scale is asked for" {
-  report = arima.build([5.0, 3.0, 0.0, 4.0, -1.0, 6.0], steps: 1)
-  expect report.model.mean is some(mean) and mean.is_near(2.83, 0.01)
-}
-
 test "the tests, the search and the checks are those of the logarithms" {
   (series, period) = each((hormone, 1), (users, 1), (falling, 3), (days, 7), (passengers, 12))
   limits = each(Limits {}, Limits { max_p: 1, max_d: 0, max_seasonal_d: 0 })

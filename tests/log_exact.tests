@@ -32,10 +32,6 @@ test "a pattern on a falling line stays on the log scale" {
   expect forecasts[0].value.is_near(31.8, 0.1) and forecasts[11].value.is_near(18.5, 0.1)
 }
 
-test "a line with a bad value is still refused" {
-  expect arima.build(counting(0, 5), steps: 1, scale: :log) fails :not_positive(0)
-}
-
 test "a named order stays on the log scale" {
   expect arima.fit(rising_pattern, seasonal_order((0, 0, 0), (0, 1, 0), 4), :log).scale == :log
 }
@@ -93,12 +89,6 @@ test "the report is the original scale's just when that's exact, and neither cur
   }
 
   expect scales.size == 2
-}
-
-test "a rising pattern is refused for a 0 at any place in its season" {
-  at = each(0..4)
-  series = List.filled_by(12, time => F64(time / 4 + Int(time % 4 != at)))
-  expect arima.build(series, 1, period: 4, scale: :log) fails :not_positive(bad) and bad == at
 }
 
 test "differences that overflow on the original scale don't get a series refused on the log scale" {

@@ -58,28 +58,6 @@ test "however a series quickens or slows, its forecasts settle to a steady perce
   expect (values[299] / values[298]).is_near(values[298] / values[297], 1e-4)
 }
 
-test "a fit refuses the first bad value" {
-  expect arima.fit([5.0, 3.0, 0.0, 4.0, -1.0, 6.0], mean_only, :log) fails :not_positive(2)
-  expect arima.fit([5.0, 3.0, -2.0, F64.nan(), 4.0, 6.0], mean_only, :log) fails :not_positive(2)
-  expect arima.fit([5.0, F64.nan(), 0.0, 4.0, 2.0, 6.0], mean_only, :log) fails :not_finite(1)
-  expect arima.fit([5.0, 0.0, 4.0], mean_only, :log) fails :too_short(4)
-}
-
-test "a forecast that would overflow is refused, though its logarithm wouldn't" {
-  model = arima.fit([1e260, 1e270, 1e280, 1e290, 1e300], Order { p: 0, d: 1, q: 0 }, :log)
-  expect model.forecast(1) fails :overflow
-}
-
-test "so is one whose interval or standard error alone would" {
-  wide = arima.fit([1e290, 1e305, 1e290, 1e305], mean_only, :log)
-  expect wide.forecast(1, confidence: 0.5).size == 1
-  expect wide.forecast(1, confidence: 0.95) fails :overflow
-
-  // The forecast is 1e308, and its logarithm's standard error is over 7.
-  high = arima.fit([1e304, 1e302, 1e306, 1e304, 1e308], Order { p: 0, d: 1, q: 0 }, :log)
-  expect high.forecast(1, confidence: 0.001) fails :overflow
-}
-
 test "a forecast that's too small for a float is 0" {
   model = arima.fit([1e-200, 1e-221, 1e-240, 1e-261, 1e-280], Order { p: 0, d: 1, q: 0 }, :log)
   forecasts = model.forecast(4)

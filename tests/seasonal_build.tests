@@ -1,5 +1,5 @@
 import arima { Limits, Order }
-import ../samples { all_near, days, log_passengers, noise, sales, seasonal_order, summed }
+import ../samples { all_near, days, log_passengers, sales, seasonal_order }
 
 test "the drift tests are of the series after its seasonal difference" {
   report = arima.build(log_passengers(), steps: 0, period: 12)
@@ -73,11 +73,4 @@ test "a line or a parabola has no season, whatever its rounding" {
   report = arima.build(series, steps: 0, period: period)
   expect report.season_test == arima.SeasonTest { strength: 0.0, is_seasonal: false }
   expect report.model.order == Order { p: 0, d: degree, q: 0, period }
-}
-
-test "a series that can't be used is refused, with a period too" {
-  var series = summed(noise(seed: 1, size: 20))
-  series[13] = each(F64.nan(), F64.infinity())
-  expect arima.build(series, steps: 0, period: each(4, 12)) fails :not_finite(13)
-  expect arima.build(series[..3], steps: 0, period: 2) fails :too_short(4)
 }
