@@ -22,6 +22,10 @@ test "by default p and q go up to 5, d goes up to 2, and intervals are 95%" {
   expect report.forecasts == report.model.forecast(2)
 }
 
+test "by default P and Q go up to 2, and D goes up to 1" {
+  expect Limits {} == Limits { max_seasonal_p: 2, max_seasonal_d: 1, max_seasonal_q: 2 }
+}
+
 test "a long lag is found even when the lags before it don't help" {
   series = arma(seed: 1, size: 400, ar: [0.3, -0.3, 0.2, -0.6], ma: [])
   expect arima.build(series, 0, Limits { max_q: 1 }).model.order == Order { p: 4, d: 0, q: 0 }

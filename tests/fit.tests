@@ -1,5 +1,5 @@
 import arima { Order }
-import ../samples { all_near, arma, hormone, noise, summed, users }
+import ../samples { all_near, arma, days, hormone, log_passengers, noise, seasonal_order, summed }
 
 test "it recovers the process that made a series" {
   changes = arma(seed: 1, size: 3000, ar: [1.2, -0.5], ma: [0.4]).map(change => 3.0 * change + 2.0)
@@ -50,9 +50,10 @@ test "a fit with a root at the unit circle is refused" {
   expect arima.fit(noise(seed: 3, size: 200), Order { p: 0, d: 1, q: 1 }) fails :unstable
 }
 
-test "the residuals look like noise only once the model has enough terms" {
-  expect not arima.fit(users, Order { p: 0, d: 1, q: 0 }).check_residuals().looks_like_noise
+test "a seasonal coefficient's margin is counted in whole seasons" {
+  model = arima.fit(log_passengers(), seasonal_order((0, 1, 1), (1, 0, 0), 12))
+  expect model.is_stable() and all_near(model.seasonal_ar, [0.930], 1e-3)
+  expect model.mean is none and model.aicc.is_near(-470.22, 0.01)
 
-  checks = arima.fit(users, Order { p: 1, d: 1, q: 1 }).check_residuals()
-  expect checks.looks_like_noise and checks.degrees_of_freedom == checks.autocorrelations.size - 2
+  expect arima.fit(days, seasonal_order((1, 0, 0), (0, 1, 1), 7)) fails :unstable
 }

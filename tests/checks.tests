@@ -1,6 +1,21 @@
+// The checks of a model's residuals, for autocorrelation and for a wild value.
 import arima { Order }
-import ../samples { all_near, passengers, seasonal_order, shop }
+import ../samples { all_near, noise, passengers, seasonal_order, shop, users }
 import ./helpers { figures, mean_only }
+
+test "the residuals look like noise only once the model has enough terms" {
+  expect not arima.fit(users, Order { p: 0, d: 1, q: 0 }).check_residuals().looks_like_noise
+
+  checks = arima.fit(users, Order { p: 1, d: 1, q: 1 }).check_residuals()
+  expect checks.looks_like_noise and checks.degrees_of_freedom == checks.autocorrelations.size - 2
+}
+
+test "a model is checked at up to two periods of lags" {
+  (period, size, lags) = each((52, 200, 40), (52, 600, 104), (7, 600, 24))
+  model = arima.fit(noise(seed: 1, size), seasonal_order((1, 0, 0), (0, 0, 1), period))
+  expect model.check_residuals().autocorrelations.size == lags
+  expect model.check_residuals().degrees_of_freedom == lags - 2
+}
 
 fn mistyped(series: [F64], at: Size, value: F64) -> List<F64> {
   series[..at] + [value] + series[at + 1..]
@@ -48,7 +63,7 @@ test "an extra zero is flagged wherever it's typed, or else at a later value tha
   }
 }
 
-// The rule as NOTES.md gives it. The last residual is that of the series' last value.
+// The rule as README.md and NOTES.md give it. The last residual is that of the series' last value.
 fn plain_wild_index(residuals: [F64], series_size: Size) -> Int? {
   sizes = residuals.map(residual => residual.abs())
   (rising, count) = (sizes.sorted(), sizes.size)
