@@ -26,11 +26,6 @@ test "by default P and Q go up to 2, and D goes up to 1" {
   expect Limits {} == Limits { max_seasonal_p: 2, max_seasonal_d: 1, max_seasonal_q: 2 }
 }
 
-test "a long lag is found even when the lags before it don't help" {
-  series = arma(seed: 1, size: 400, ar: [0.3, -0.3, 0.2, -0.6], ma: [])
-  expect arima.build(series, 0, Limits { max_q: 1 }).model.order == Order { p: 4, d: 0, q: 0 }
-}
-
 // This is noise that has been smoothed four times over, so its four roots are all at 1 / 0.9.
 test "a smooth series gets a model that follows it" {
   series = arma(seed: 1, size: 1000, ar: [3.6, -4.86, 2.916, -0.6561], ma: [])
@@ -39,11 +34,6 @@ test "a smooth series gets a model that follows it" {
 
   model = arima.fit(series, Order { p: 4, d: 0, q: 0 })
   expect all_near(model.ar, [3.6, -4.86, 2.916, -0.6561], 0.15)
-}
-
-test "a limit that's as good as none doesn't stall the search" {
-  report = arima.build(hormone[..30], 0, Limits { max_p: 1 << 56, max_d: 1 << 56, max_q: 1 << 56 })
-  expect report.history.size < 20
 }
 
 test "each score in the history is that order's own" {

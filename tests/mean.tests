@@ -1,6 +1,7 @@
 import arima { Order }
 import math
-import ../samples { arma, noise, seasonal_order, summed }
+import ../samples { all_near, arma, noise, quickening, seasonal_order, summed }
+import ./helpers { figures }
 
 test "without differencing there's a mean, even if it's 0" {
   half = noise(seed: 1, size: 30)
@@ -251,4 +252,44 @@ test "a pattern on a level is an exact fit with no mean, whatever its terms" {
   model = arima.fit(summed_by_season([0.0; 19]), order)
   expect model.mean is none and model.aicc == -F64.infinity()
   expect model.forecast(2).map(each => (each.low, each.high)) == [(1.0, 1.0), (3.0, 3.0)]
+}
+
+const twice_differenced = Order { p: 0, d: 2, q: 0 }
+
+test "two differences leave no mean on the log scale, though they do on the original" {
+  model = arima.fit(quickening, twice_differenced, :log)
+  forecasts = model.forecast(12)
+  expect model.mean is none
+  expect forecasts[0].value.is_near(464.7, 0.1) and forecasts[11].value.is_near(5064.0, 1.0)
+
+  expect arima.fit(quickening, twice_differenced).mean is some(mean) and mean.is_near(7.10, 0.01)
+}
+
+test "three differences leave no mean on the log scale either" {
+  logged = arima.fit(quickening, Order { p: 0, d: 3, q: 0 }, :log)
+  expect logged.mean is none and logged.forecast(1)[0].value.is_near(471.9, 0.1)
+
+  plain = arima.fit(quickening, Order { p: 0, d: 3, q: 0 })
+  expect plain.mean is some(mean) and mean.is_near(1.667, 1e-3)
+  expect plain.forecast(1)[0].value.is_near(466.7, 0.1)
+}
+
+test "an exact fit keeps its mean on the log scale" {
+  model = arima.fit([1, 2, 8, 64, 1024, 32768], twice_differenced, :log)
+  expect model.aicc == -F64.infinity() and model.mean is some(mean) and mean.is_near(0.693, 1e-3)
+}
+
+test "however a series quickens or slows, its forecasts on the log scale settle down" {
+  (p, d, curve) = (each(0, 1), each(1, 2), each(-0.002, 0.0005, 0.002))
+  shocks = noise(seed: each(0..5), size: 16)
+  series = List.filled_by(16, at => 100.0 * (curve * F64(at * at) + 0.0005 * shocks[at]).exp())
+  values = arima.fit(series, Order { p, d, q: 0 }, :log).forecast(300, 0.5).map(each => each.value)
+  expect (values[299] / values[298]).is_near(values[298] / values[297], 1e-4)
+}
+
+test "on the log scale, a series that quickens isn't forecast to quicken for good" {
+  report = arima.build(quickening, steps: 1, scale: :log)
+  expect report.model.mean is none and report.model.order == Order { p: 1, d: 2, q: 0 }
+  expect report.model.aicc.is_near(-54.72, 0.01) and not report.checks.looks_like_noise
+  expect all_near(figures(report.forecasts[0]), [470.9, 460.3, 481.7], 0.1)
 }

@@ -159,6 +159,16 @@ test "the jumps go no further than 12 lags" {
   expect history.last_items(2).map(each => (each.order.p, each.order.q)) == [(12, 0), (0, 12)]
 }
 
+test "a limit that's as good as none doesn't stall the search" {
+  report = arima.build(hormone[..30], 0, Limits { max_p: 1 << 56, max_d: 1 << 56, max_q: 1 << 56 })
+  expect report.history.size < 20
+}
+
+test "a long lag is found even when the lags before it don't help" {
+  series = arma(seed: 1, size: 400, ar: [0.3, -0.3, 0.2, -0.6], ma: [])
+  expect arima.build(series, 0, Limits { max_q: 1 }).model.order == Order { p: 4, d: 0, q: 0 }
+}
+
 test "a long moving average is found even when the lags before it don't help" {
   series = arma(seed: 1, size: 400, ar: [], ma: [0.0, 0.0, 0.0, 0.0, 0.7])
   expect arima.build(series, 0, Limits { max_p: 0 }).model.order == Order { p: 0, d: 0, q: 5 }

@@ -1,4 +1,5 @@
-// Asks for the log scale for series that go on exactly without it.
+// Which scale a build is on when the log scale is asked for. An exact level or rising line stays on
+// the original one.
 import arima { Limits, Report }
 import ../samples { all_near, rising_pattern, seasonal_order }
 import ./helpers { figures }

@@ -1,5 +1,6 @@
-import arima { Forecast, Order }
-import ../samples { days, hormone, noise, passengers, quickening, seasonal_order, users }
+// A model on the log scale is that of the logarithms, with its forecasts converted back.
+import arima { Forecast, Limits, Order }
+import ../samples { all_near, days, hormone, passengers, seasonal_order, users }
 import ./helpers { mean_only }
 
 test "a model says which scale it's on" {
@@ -34,30 +35,6 @@ test "a fit is that of the logarithms, with each forecast converted back" {
   })
 }
 
-const twice_differenced = Order { p: 0, d: 2, q: 0 }
-
-test "two differences leave no mean on the log scale, though they do on the original" {
-  model = arima.fit(quickening, twice_differenced, :log)
-  forecasts = model.forecast(12)
-  expect model.mean is none
-  expect forecasts[0].value.is_near(464.7, 0.1) and forecasts[11].value.is_near(5064.0, 1.0)
-
-  expect arima.fit(quickening, twice_differenced).mean is some(mean) and mean.is_near(7.10, 0.01)
-}
-
-test "an exact fit keeps its mean" {
-  model = arima.fit([1, 2, 8, 64, 1024, 32768], twice_differenced, :log)
-  expect model.aicc == -F64.infinity() and model.mean is some(mean) and mean.is_near(0.693, 1e-3)
-}
-
-test "however a series quickens or slows, its forecasts settle to a steady percentage" {
-  (p, d, curve) = (each(0, 1), each(1, 2), each(-0.002, 0.0005, 0.002))
-  shocks = noise(seed: each(0..5), size: 16)
-  series = List.filled_by(16, at => 100.0 * (curve * F64(at * at) + 0.0005 * shocks[at]).exp())
-  values = arima.fit(series, Order { p, d, q: 0 }, :log).forecast(300, 0.5).map(each => each.value)
-  expect (values[299] / values[298]).is_near(values[298] / values[297], 1e-4)
-}
-
 test "a forecast that's too small for a float is 0" {
   model = arima.fit([1e-200, 1e-221, 1e-240, 1e-261, 1e-280], Order { p: 0, d: 1, q: 0 }, :log)
   forecasts = model.forecast(4)
@@ -65,11 +42,27 @@ test "a forecast that's too small for a float is 0" {
   expect forecasts[3] == Forecast { value: 0.0, standard_error: 0.0, low: 0.0, high: 0.0 }
 }
 
-test "three differences leave no mean on the log scale either" {
-  logged = arima.fit(quickening, Order { p: 0, d: 3, q: 0 }, :log)
-  expect logged.mean is none and logged.forecast(1)[0].value.is_near(471.9, 0.1)
+const falling: List<F64> = [310, 260, 275, 205, 190, 200, 150, 120, 135, 96, 88, 95, 64, 58, 61, 42]
 
-  plain = arima.fit(quickening, Order { p: 0, d: 3, q: 0 })
-  expect plain.mean is some(mean) and mean.is_near(1.667, 1e-3)
-  expect plain.forecast(1)[0].value.is_near(466.7, 0.1)
+test "a falling series stays above 0 on the log scale" {
+  report = arima.build(falling, steps: 6, scale: :log)
+  expect report.model.order == Order { p: 2, d: 1, q: 0 }
+  expect report.model.mean is some(mean) and mean.is_near(-0.128, 1e-3)
+  expect report.model.aicc.is_near(-29.89, 0.01)
+
+  expected = [40.2, 40.7, 28.7, 27.8, 27.3, 19.7]
+  expect all_near(report.forecasts.map(each => each.value), expected, 0.1)
+  expect all_near([report.forecasts[5].low, report.forecasts[5].high], [16.8, 23.0], 0.1)
+
+  expect arima.build(falling, steps: 6).forecasts[5].value.is_near(-67.4, 0.1)
+}
+
+test "the tests, the search and the checks are those of the logarithms" {
+  (series, period) = each((hormone, 1), (users, 1), (falling, 3), (days, 7), (passengers, 12))
+  limits = each(Limits {}, Limits { max_p: 1, max_d: 0, max_seasonal_d: 0 })
+  report = arima.build(series, 5, limits, 0.8, period, :log)
+  by_hand = arima.build(series.map(value => value.ln()), 5, limits, 0.8, period)
+  expect report.season_test == by_hand.season_test and report.drift_tests == by_hand.drift_tests
+  expect report.history == by_hand.history and report.checks == by_hand.checks
+  expect report.forecasts.map(each => each.high) == by_hand.forecasts.map(each => each.high.exp())
 }
