@@ -3,10 +3,17 @@ import math
 import ../period { Period }
 import ./standard { standardize, unit_of }
 
-const seasonal_strength = 0.5
-
-// Fewer than three periods can easily look alike by chance, so they have to be more alike.
-const short_seasonal_strength = 0.9
+// The ways of taking the trend out of a series. A season has to be stronger than the `threshold`.
+// The straight line's is higher, since under three periods can easily look alike by chance.
+//
+// If rounding could have put two values r apart, it could put two of those that are left
+// `roundings` times r apart. One r is the values' own, and the rest is the trend's. An average of
+// the values adds another r. The slope of the line through N values, with period m, is off by up to
+// r / (N - m). Over N - 1 steps that adds nearly 2 r, since N can be as small as 2 m.
+table Trend      | threshold: F64 | roundings: F64 {
+  moving_average | 0.5            | 2.0
+  straight_line  | 0.9            | 3.0
+}
 
 // The strength is 1 for a pattern that repeats exactly, and near 0, on either side, if there's
 // none.
@@ -19,23 +26,25 @@ pub fn test_for_season(values: [F64], period: Period, rounding: F64) -> SeasonTe
   claim result.is_seasonal == (result.strength > if values.size < 3 * period { 0.9 } else { 0.5 })
 
   // A moving average loses a period of values, which a short series can't spare.
-  is_short = period > values.size / 3
+  trend: Trend = if period > values.size / 3 { :straight_line } else { :moving_average }
   unit = unit_of(values)
-  scaled = values.map(value => value / unit)
-  left = if is_short { without_line(scaled, period) } else { without_trend(scaled, period) }
-
-  // Each of those has the rounding of a value, and that of an average. A line's can be twice that.
-  roundings = if is_short { 3.0 } else { 2.0 }
-  is_flat = left.all(value => value.is_near(left[0], roundings * rounding / unit))
+  left = trend.taken_from(values.map(value => value / unit), period)
+  is_flat = left.all(value => value.is_near(left[0], trend.roundings * rounding / unit))
   strength = if is_flat { 0.0 } else { strength_of(standardize(left).deviations, period) }
-  threshold = if is_short { short_seasonal_strength } else { seasonal_strength }
-  SeasonTest { strength, is_seasonal: strength > threshold }
+  SeasonTest { strength, is_seasonal: strength > trend.threshold }
+}
+
+fn Trend.taken_from(self, values: [F64], period: Period) -> List<F64> {
+  match self {
+    :moving_average => less_moving_average(values, period)
+    :straight_line => less_straight_line(values, period)
+  }
 }
 
 // Subtracts the centered moving average of one period from each value that has one. The sums are
 // exact, since on a high level or a steep trend their rounding could hide a pattern, or pass for
 // one.
-fn without_trend(values: [F64], period: Period) -> List<F64> {
+fn less_moving_average(values: [F64], period: Period) -> List<F64> {
   // The average is that of two windows, which are one apart if the period is even, and else the
   // same.
   second = 1 - period % 2
@@ -60,7 +69,7 @@ fn without_trend(values: [F64], period: Period) -> List<F64> {
 
 // Subtracts the line from the first value that rises, over one period, by the mean of the seasonal
 // differences. Its sums are exact too.
-fn without_line(values: [F64], period: Period) -> List<F64> {
+fn less_straight_line(values: [F64], period: Period) -> List<F64> {
   var rise = math.ExactSum.new()
   for at in period..values.size {
     rise.add(values[at])

@@ -85,3 +85,10 @@ test "a pattern that rounding explains has no strength" {
   expect test_for_season(seesaw, 2, rounding: 0.5).strength == 0.0
   expect test_for_season(seesaw, 2, rounding: 0.49).strength == 1.0
 }
+
+// The line through two periods of a seesaw is level, so that leaves the seesaw too.
+test "in a short series, rounding explains half as much again" {
+  seesaw = [0.0, 3.0, 0.0, 3.0]
+  expect test_for_season(seesaw, 2, rounding: 1.0).strength == 0.0
+  expect test_for_season(seesaw, 2, rounding: 0.99).strength == 1.0
+}
