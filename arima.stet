@@ -101,7 +101,7 @@ pub fn build(
     }
   }
 
-  // If the checks fail and refused orders block the way, no order of up to five terms went untried.
+  // If the checks fail and refused orders block the way, no order with p + q up to 5 went untried.
   claim if succeeds and not result.checks.looks_like_noise {
     any steady_on_chosen_scale(_, _, _, _) returned Steadied { series: steady, .. } {
       steady.scale == result.model.scale

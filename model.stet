@@ -31,7 +31,7 @@ pub type Model {
   // The mean of the differenced series, so for d = 1 it's the drift per step, and for D = 1 it's
   // the rise per season. It's none if the model leaves it out.
   pub readonly mean: F64?,
-  // The standard deviation of the noise, allowing for the terms that were estimated.
+  // The standard deviation of the noise, allowing for the coefficients that were estimated.
   pub readonly noise_deviation: F64,
   // These two are of the differenced series, so they mean nothing beside those of a different d,
   // D or scale. Both are infinite for an exact fit.
@@ -167,10 +167,10 @@ fn mean_rule(order: Order, scale: Scale) -> MeanRule {
 
 // Tests the residuals for autocorrelation that the model has left unexplained, and for a wild one.
 pub fn Model.check_residuals(self) -> NoiseChecks {
-  spec terms = @order.p + @order.q + @order.seasonal_p + @order.seasonal_q
+  spec coefficient_count = @order.p + @order.q + @order.seasonal_p + @order.seasonal_q
   spec first = @order.d + @order.period * @order.seasonal_d
 
-  claim identical(result, check_noise(@residuals, terms, @order.period, first))
+  claim identical(result, check_noise(@residuals, coefficient_count, @order.period, first))
   claim if result.wild_index is some(index) { is_first_largest(@residuals, index - first) }
 
   start = @order.d + @order.period * @order.seasonal_d

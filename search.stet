@@ -11,7 +11,7 @@ import ./problem { Problem }
 const long_lag = 12
 
 // A search that's hemmed in tries every order whose p + q is no more than this.
-const few_terms = 5
+const largest_small_order = 5
 
 // The largest orders to try.
 pub data Limits {
@@ -24,7 +24,7 @@ pub data Limits {
 }
 
 // The parts of an order that the search varies. They may be out of bounds, or even negative.
-data Terms { p: Int, q: Int, seasonal_p: Int = 0, seasonal_q: Int = 0 }
+data Candidate { p: Int, q: Int, seasonal_p: Int = 0, seasonal_q: Int = 0 }
 
 // Only a stable fit is scored, and its score is its AICc.
 pub type Outcome = scored(Aicc) | unstable | not_converged
@@ -75,15 +75,15 @@ pub fn search(series: Differenced, limits: Limits) -> Search fails Problem {
   }
 
   // White noise has no coefficients to diverge or be unstable, so there's always a best model.
-  var state = Search(fit(series, order_for(series, Terms { p: 0, q: 0 })))
+  var state = Search(fit(series, order_for(series, Candidate { p: 0, q: 0 })))
   if series.is_constant() { return state }  // Nothing can beat an exact fit.
 
   state.walk(series, limits, [
-    Terms { p: 1, q: 0 },
-    Terms { p: 0, q: 1 },
-    Terms { p: min(limits.max_p, 2), q: min(limits.max_q, 2) },
-    Terms { p: 1, q: 0, seasonal_p: 1 },
-    Terms { p: 0, q: 1, seasonal_q: 1 },
+    Candidate { p: 1, q: 0 },
+    Candidate { p: 0, q: 1 },
+    Candidate { p: min(limits.max_p, 2), q: min(limits.max_q, 2) },
+    Candidate { p: 1, q: 0, seasonal_p: 1 },
+    Candidate { p: 0, q: 1, seasonal_q: 1 },
   ])
 
   // The walk stops short if a long lag matters and the lags before it don't. These two would see
@@ -99,7 +99,7 @@ pub fn search(series: Differenced, limits: Limits) -> Search fails Problem {
     state.walk(series, limits, with_season_of(stuck, small_orders()))
     prove has_tried_long_lags(state.history, base, series, limits)
     prove any attempt in state.history { attempt.order == base }
-    prove has_tried_few_terms(state.history, stuck, series, limits)
+    prove has_tried_small_orders_at(state.history, stuck, series, limits)
   }
 
   state
@@ -112,13 +112,13 @@ fn Search.new(take first: Model) -> Search {
 
 // Tries the starting points, and then the best model's neighbors, until none of those is better.
 // It ends because each move is to an order that has only just been fitted.
-fn Search.walk(edit self, series: Differenced, limits: Limits, starts: [Terms]) fails Problem {
+fn Search.walk(edit self, series: Differenced, limits: Limits, starts: [Candidate]) fails Problem {
   proved require is_within(self, series, limits)
 
   claim is_within(self, series, limits) and keeps_attempts(old @history, @history)
   claim before fit(fitted, _) { identical(fitted, series) }
   claim before fit(_, tried) {
-    not has_tried(old @history, terms_of(tried)) and fit(order: tried) never called
+    not has_tried(old @history, candidate_of(tried)) and fit(order: tried) never called
   }
 
   claim if succeeds { @history.size == old @history.size + fit.calls.size }
@@ -144,25 +144,26 @@ fn Search.walk(edit self, series: Differenced, limits: Limits, starts: [Terms]) 
 }
 
 // The steps in p and q, and then the same steps in P and Q.
-fn neighbors(center: Order) -> List<Terms> {
-  claim every terms: Terms {
-    if is_neighbor(terms, center) { result.has(terms) }
+fn neighbors(center: Order) -> List<Candidate> {
+  claim every candidate: Candidate {
+    if is_neighbor(candidate, center) { result.has(candidate) }
   }
 
   Order { p, q, .. } = center
   seasonal = neighborhood(center.seasonal_p, center.seasonal_q)
   with_season_of(center, neighborhood(p, q))
-    + seasonal.map(((seasonal_p, seasonal_q)) => Terms { p, q, seasonal_p, seasonal_q })
+    + seasonal.map(((seasonal_p, seasonal_q)) => Candidate { p, q, seasonal_p, seasonal_q })
 }
 
 // Gives each pair of p and q this order's P and Q.
-fn with_season_of(order: Order, pairs: [(Int, Int)]) -> List<Terms> {
-  claim every terms: Terms {
-    result.has(terms) == (has_season_of(terms, order) and pairs.has((terms.p, terms.q)))
+fn with_season_of(order: Order, pairs: [(Int, Int)]) -> List<Candidate> {
+  claim every candidate: Candidate {
+    result.has(candidate)
+      == (has_season_of(candidate, order) and pairs.has((candidate.p, candidate.q)))
   }
 
   Order { seasonal_p, seasonal_q, .. } = order
-  pairs.map(((p, q)) => Terms { p, q, seasonal_p, seasonal_q })
+  pairs.map(((p, q)) => Candidate { p, q, seasonal_p, seasonal_q })
 }
 
 fn neighborhood(p: Size, q: Size) -> List<(Int, Int)> {
@@ -191,34 +192,34 @@ fn Search.is_hemmed_in(self) -> Bool {
 
   Order { p, q, .. } = @best.order
   above = with_season_of(@best.order, [(p + 1, q), (p, q + 1), (p + 1, q + 1)])
-  larger = @history.filter(attempt => above.has(terms_of(attempt.order)))
+  larger = @history.filter(attempt => above.has(candidate_of(attempt.order)))
   not larger.is_empty()
     and larger.all(attempt => attempt.outcome is :unstable | :not_converged)
     and not @best.check_residuals().looks_like_noise
 }
 
 fn small_orders() -> List<(Int, Int)> {
-  claim every p in 0..=few_terms {
-    every q in 0..=few_terms - p { result.has((p, q)) }
+  claim every p in 0..=largest_small_order {
+    every q in 0..=largest_small_order - p { result.has((p, q)) }
   }
 
   var pairs = List<(Int, Int)>()
-  for p in 0..=few_terms {
-    for q in 0..=few_terms - p { pairs.push((p, q)) }
+  for p in 0..=largest_small_order {
+    for q in 0..=largest_small_order - p { pairs.push((p, q)) }
   }
 
   pairs
 }
 
 // Fits each candidate, unless it's out of bounds or has been fitted already.
-fn Search.attempt(edit self, series: Differenced, limits: Limits, candidates: [Terms])
+fn Search.attempt(edit self, series: Differenced, limits: Limits, candidates: [Candidate])
     fails Problem {
   proved require is_within(self, series, limits)
 
   claim is_within(self, series, limits) and keeps_attempts(old @history, @history)
   claim before fit(fitted, _) { identical(fitted, series) }
   claim before fit(_, tried) {
-    not has_tried(old @history, terms_of(tried)) and fit(order: tried) never called
+    not has_tried(old @history, candidate_of(tried)) and fit(order: tried) never called
   }
 
   claim if succeeds { @history.size == old @history.size + fit.calls.size }
@@ -227,35 +228,35 @@ fn Search.attempt(edit self, series: Differenced, limits: Limits, candidates: [T
     has_every_fit(@history) and has_tried_all(@history, candidates, series, limits)
   }
 
-  for at, terms in candidates {
+  for at, candidate in candidates {
     invariant is_within(self, series, limits) and keeps_attempts(old @history, @history)
     invariant has_every_fit(@history) and has_tried_all(@history, candidates[..at], series, limits)
 
-    if not limits.allows(terms, series.period) { continue }
-    order = order_for(series, terms)
+    if not limits.allows(candidate, series.period) { continue }
+    order = order_for(series, candidate)
     if series.values.size < order.changes_needed() { continue }
     if @history.any(earlier => earlier.order == order) { continue }
 
-    candidate = fit(series, order) catch problem {
+    fitted = fit(series, order) catch problem {
       @history.push(Attempt { order, outcome: rejection(problem) })
       continue
     }
 
-    @history.push(Attempt { order, outcome: :scored(candidate.aicc) })
-    if is_better(candidate, @best) { @best = candidate }
+    @history.push(Attempt { order, outcome: :scored(fitted.aicc) })
+    if is_better(fitted, @best) { @best = fitted }
   }
 }
 
-fn Limits.allows(self, terms: Terms, period: Period) -> Bool {
-  0 <= terms.p <= @max_p
-    and 0 <= terms.q <= @max_q
-    and 0 <= terms.seasonal_p <= @max_seasonal_p
-    and 0 <= terms.seasonal_q <= @max_seasonal_q
-    and (period > 1 or terms.seasonal_p + terms.seasonal_q == 0)
+fn Limits.allows(self, candidate: Candidate, period: Period) -> Bool {
+  0 <= candidate.p <= @max_p
+    and 0 <= candidate.q <= @max_q
+    and 0 <= candidate.seasonal_p <= @max_seasonal_p
+    and 0 <= candidate.seasonal_q <= @max_seasonal_q
+    and (period > 1 or candidate.seasonal_p + candidate.seasonal_q == 0)
 }
 
-fn order_for(series: Differenced, terms: Terms) -> Order {
-  Terms { p, q, seasonal_p, seasonal_q } = terms
+fn order_for(series: Differenced, candidate: Candidate) -> Order {
+  Candidate { p, q, seasonal_p, seasonal_q } = candidate
   Order {
     p,
     d: series.d(),
@@ -267,9 +268,9 @@ fn order_for(series: Differenced, terms: Terms) -> Order {
   }
 }
 
-fn terms_of(order: Order) -> Terms {
+fn candidate_of(order: Order) -> Candidate {
   Order { p, q, seasonal_p, seasonal_q, .. } = order
-  Terms { p, q, seasonal_p, seasonal_q }
+  Candidate { p, q, seasonal_p, seasonal_q }
 }
 
 // A problem with one order goes in the history, but a problem with the series ends the search.
@@ -282,10 +283,10 @@ fn rejection(problem: Problem) -> Outcome fails Problem {
 }
 
 // The one place where models are compared. A tie goes to the one that was fitted first.
-fn is_better(candidate: Model, best: Model) -> Bool {
-  proved require is_comparable(candidate.order, best.order) and candidate.scale == best.scale
+fn is_better(fitted: Model, best: Model) -> Bool {
+  proved require is_comparable(fitted.order, best.order) and fitted.scale == best.scale
 
-  candidate.aicc < best.aicc
+  fitted.aicc < best.aicc
 }
 
 // Each attempt has its own cell in the grid of orders, so there are no more attempts than cells.
@@ -364,37 +365,39 @@ pub spec fn has_tried_neighbors(
   series: Differenced,
   limits: Limits,
 ) -> Bool {
-  every terms: Terms {
-    if is_neighbor(terms, center) { is_covered(history, terms, series, limits) }
+  every candidate: Candidate {
+    if is_neighbor(candidate, center) { is_covered(history, candidate, series, limits) }
   }
 }
 
-spec fn is_neighbor(terms: Terms, center: Order) -> Bool {
-  (has_season_of(terms, center) and -1 <= terms.p - center.p <= 1 and -1 <= terms.q - center.q <= 1)
-    or (terms.p == center.p
-      and terms.q == center.q
-      and -1 <= terms.seasonal_p - center.seasonal_p <= 1
-      and -1 <= terms.seasonal_q - center.seasonal_q <= 1)
+spec fn is_neighbor(candidate: Candidate, center: Order) -> Bool {
+  (has_season_of(candidate, center)
+      and -1 <= candidate.p - center.p <= 1
+      and -1 <= candidate.q - center.q <= 1)
+    or (candidate.p == center.p
+      and candidate.q == center.q
+      and -1 <= candidate.seasonal_p - center.seasonal_p <= 1
+      and -1 <= candidate.seasonal_q - center.seasonal_q <= 1)
 }
 
-spec fn has_season_of(terms: Terms, order: Order) -> Bool {
-  terms.seasonal_p == order.seasonal_p and terms.seasonal_q == order.seasonal_q
+spec fn has_season_of(candidate: Candidate, order: Order) -> Bool {
+  candidate.seasonal_p == order.seasonal_p and candidate.seasonal_q == order.seasonal_q
 }
 
 // The six starting points were tried, and so were the two long lags, with the P and Q of an order
 // in the history. That's if the series has room for them.
 pub spec fn has_tried_starts(history: [Attempt], series: Differenced, limits: Limits) -> Bool {
-  has_tried(history, Terms { p: 0, q: 0 })
-    and is_covered(history, Terms { p: 1, q: 0 }, series, limits)
-    and is_covered(history, Terms { p: 0, q: 1 }, series, limits)
+  has_tried(history, Candidate { p: 0, q: 0 })
+    and is_covered(history, Candidate { p: 1, q: 0 }, series, limits)
+    and is_covered(history, Candidate { p: 0, q: 1 }, series, limits)
     and is_covered(
       history,
-      Terms { p: min(limits.max_p, 2), q: min(limits.max_q, 2) },
+      Candidate { p: min(limits.max_p, 2), q: min(limits.max_q, 2) },
       series,
       limits,
     )
-    and is_covered(history, Terms { p: 1, q: 0, seasonal_p: 1 }, series, limits)
-    and is_covered(history, Terms { p: 0, q: 1, seasonal_q: 1 }, series, limits)
+    and is_covered(history, Candidate { p: 1, q: 0, seasonal_p: 1 }, series, limits)
+    and is_covered(history, Candidate { p: 0, q: 1, seasonal_q: 1 }, series, limits)
     and any base in history { has_tried_long_lags(history, base.order, series, limits) }
 }
 
@@ -406,8 +409,8 @@ spec fn has_tried_long_lags(
 ) -> Bool {
   Order { seasonal_p, seasonal_q, .. } = base
   (p, q) = (min(limits.max_p, 12), min(limits.max_q, 12))
-  is_covered(history, Terms { p, q: 0, seasonal_p, seasonal_q }, series, limits)
-    and is_covered(history, Terms { p: 0, q, seasonal_p, seasonal_q }, series, limits)
+  is_covered(history, Candidate { p, q: 0, seasonal_p, seasonal_q }, series, limits)
+    and is_covered(history, Candidate { p: 0, q, seasonal_p, seasonal_q }, series, limits)
 }
 
 // Some of the order's three larger neighbors were tried, and every one of those was refused.
@@ -431,50 +434,57 @@ pub spec fn has_tried_small_orders(
   series: Differenced,
   limits: Limits,
 ) -> Bool {
-  any base in history { has_tried_few_terms(history, base.order, series, limits) }
+  any base in history {
+    has_tried_small_orders_at(history, base.order, series, limits)
+  }
 }
 
-spec fn has_tried_few_terms(
+spec fn has_tried_small_orders_at(
   history: [Attempt],
   base: Order,
   series: Differenced,
   limits: Limits,
 ) -> Bool {
-  every terms: Terms {
-    if has_season_of(terms, base) and terms.p + terms.q <= 5 {
-      is_covered(history, terms, series, limits)
+  every candidate: Candidate {
+    if has_season_of(candidate, base) and candidate.p + candidate.q <= 5 {
+      is_covered(history, candidate, series, limits)
     }
   }
 }
 
 spec fn has_tried_all(
   history: [Attempt],
-  candidates: [Terms],
+  candidates: [Candidate],
   series: Differenced,
   limits: Limits,
 ) -> Bool {
-  every terms in candidates { is_covered(history, terms, series, limits) }
+  every candidate in candidates { is_covered(history, candidate, series, limits) }
 }
 
 // The order was tried, unless the limits, the period or the series' length rule it out.
-spec fn is_covered(history: [Attempt], terms: Terms, series: Differenced, limits: Limits) -> Bool {
-  Terms { p, q, seasonal_p, seasonal_q } = terms
+spec fn is_covered(
+  history: [Attempt],
+  candidate: Candidate,
+  series: Differenced,
+  limits: Limits,
+) -> Bool {
+  Candidate { p, q, seasonal_p, seasonal_q } = candidate
   if 0 <= p <= limits.max_p
       and 0 <= q <= limits.max_q
       and 0 <= seasonal_p <= limits.max_seasonal_p
       and 0 <= seasonal_q <= limits.max_seasonal_q
       and (series.period > 1 or seasonal_p + seasonal_q == 0)
       and p + q + series.period * (seasonal_p + seasonal_q) + 4 <= series.values.size {
-    has_tried(history, terms)
+    has_tried(history, candidate)
   }
 }
 
-spec fn has_tried(history: [Attempt], terms: Terms) -> Bool {
+spec fn has_tried(history: [Attempt], candidate: Candidate) -> Bool {
   any attempt in history {
-    attempt.order.p == terms.p
-      and attempt.order.q == terms.q
-      and attempt.order.seasonal_p == terms.seasonal_p
-      and attempt.order.seasonal_q == terms.seasonal_q
+    attempt.order.p == candidate.p
+      and attempt.order.q == candidate.q
+      and attempt.order.seasonal_p == candidate.seasonal_p
+      and attempt.order.seasonal_q == candidate.seasonal_q
   }
 }
 

@@ -133,20 +133,20 @@ fn evaluate(values: Standard, partials: Partials, has_mean: Bool) -> Estimate {
   likelihood = Likelihood(partials, values.deviations)
   shift: F64? = if has_mean { likelihood.best_mean() } else { none }
   log_likelihood = likelihood.log_at(shift else -values.center)
-  terms = partials.count() + Int(has_mean)
+  parameter_count = partials.count() + Int(has_mean) + 1  // The variance is one too.
   Estimate {
     partials,
     shift,
     log_likelihood,
-    aicc: aicc(log_likelihood, terms, values.deviations.size),
+    aicc: aicc(log_likelihood, parameter_count, values.deviations.size),
   }
 }
 
 // Akaike's criterion, corrected for small samples. Lower is better.
-fn aicc(log_likelihood: F64, terms: Int, size: Size) -> F64 {
-  require size > terms + 2
+fn aicc(log_likelihood: F64, parameter_count: Int, size: Size) -> F64 {
+  require size > parameter_count + 1
 
-  parameters = F64(terms + 1)  // The variance is one too.
+  parameters = F64(parameter_count)
   2.0 * parameters * F64(size) / (F64(size) - parameters - 1.0) - 2.0 * log_likelihood
 }
 

@@ -133,19 +133,19 @@ pub fn Partials.autocovariances(self, expanded: Expanded, last_lag: Size) -> Lis
   })
 }
 
-data Term { lag: Size, coefficient: F64 }
+data Weight { lag: Size, coefficient: F64 }
 
 // The weights of a moving average's shocks, without those that are 0, as most of a long season's
 // are.
-fn weights_of(ma: [F64]) -> List<Term> {
-  var terms = List<Term>()
-  terms.reserve(ma.size + 1)
-  terms.push(Term { lag: 0, coefficient: 1.0 })
+fn weights_of(ma: [F64]) -> List<Weight> {
+  var weights = List<Weight>()
+  weights.reserve(ma.size + 1)
+  weights.push(Weight { lag: 0, coefficient: 1.0 })
   for at, coefficient in ma {
-    if coefficient != 0.0 { terms.push(Term { lag: at + 1, coefficient }) }
+    if coefficient != 0.0 { weights.push(Weight { lag: at + 1, coefficient }) }
   }
 
-  terms
+  weights
 }
 
 fn autoregression_covariances(partials: [F64], last_lag: Size) -> List<F64> {

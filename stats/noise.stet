@@ -27,23 +27,24 @@ pub data NoiseChecks {
   wild_index: Size? = none,
 }
 
-// `terms` is the number of coefficients that were fitted, each of which costs a degree of freedom.
+// Each coefficient that was fitted costs a degree of freedom.
 // `start` is the first residual's index in the series.
 pub fn check_noise(
   residuals: [F64],
-  terms: Int,
+  coefficient_count: Int,
   period: Period = 1,
   start: Size = 0,
 ) -> NoiseChecks {
-  require 0 <= terms <= residuals.size - 4
+  require 0 <= coefficient_count <= residuals.size - 4
 
-  claim result.autocorrelations.size == max(min(max(24, 2 * period), residuals.size / 5), terms + 3)
-  claim result.degrees_of_freedom == result.autocorrelations.size - terms
+  claim result.autocorrelations.size
+    == max(min(max(24, 2 * period), residuals.size / 5), coefficient_count + 3)
+  claim result.degrees_of_freedom == result.autocorrelations.size - coefficient_count
   claim result.looks_like_noise == (result.p_value >= 0.05)
 
   size = residuals.size
   two_seasons = 2 * min(period, size)  // Twice the period itself could overflow.
-  lags = max(min(max(usual_lags, two_seasons), size / 5), terms + 3)
+  lags = max(min(max(usual_lags, two_seasons), size / 5), coefficient_count + 3)
   autocorrelations = autocorrelations_of(residuals, lags)
 
   var statistic = 0.0
@@ -51,12 +52,12 @@ pub fn check_noise(
     statistic += F64(size) * F64(size + 2) * correlation * correlation / F64(size - at - 1)
   }
 
-  p_value = chi_squared_tail(statistic, lags - terms)
+  p_value = chi_squared_tail(statistic, lags - coefficient_count)
   NoiseChecks {
     autocorrelations,
     bound: normal_half_width(1.0 - significance) / F64(size).sqrt(),
     statistic,
-    degrees_of_freedom: lags - terms,
+    degrees_of_freedom: lags - coefficient_count,
     p_value,
     looks_like_noise: p_value >= significance,
     wild_index: find_wild(residuals).map(at => start + at),

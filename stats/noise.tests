@@ -4,7 +4,7 @@ import ../samples { all_near, arma, hormone, noise }
 expect all_near(autocorrelations_of(hormone, 5), [0.576, 0.182, -0.145, -0.175, -0.150], 5e-4)
 
 test "a small case agrees with working it out by hand" {
-  checks = check_noise([1.0, -1.0, 1.0, -1.0], terms: 0)
+  checks = check_noise([1.0, -1.0, 1.0, -1.0], coefficient_count: 0)
   expect checks.autocorrelations == [-0.75, 0.5, -0.25] and checks.degrees_of_freedom == 3
   expect checks.statistic == 24.0 * (0.5625 / 3.0 + 0.25 / 2.0 + 0.0625 / 1.0)
   expect checks.p_value.is_near(0.02929, 1e-5) and not checks.looks_like_noise
@@ -12,7 +12,7 @@ test "a small case agrees with working it out by hand" {
 }
 
 test "it takes a lag for each five residuals, up to 24, and leaves three degrees of freedom" {
-  (size, terms, lags) = each(
+  (size, coefficient_count, lags) = each(
     (4, 0, 3),
     (19, 0, 3),
     (20, 0, 4),
@@ -24,8 +24,9 @@ test "it takes a lag for each five residuals, up to 24, and leaves three degrees
     (500, 0, 24),
     (500, 22, 25),
   )
-  checks = check_noise(noise(seed: 1, size), terms)
-  expect checks.autocorrelations.size == lags and checks.degrees_of_freedom == lags - terms
+  checks = check_noise(noise(seed: 1, size), coefficient_count)
+  expect checks.autocorrelations.size == lags
+    and checks.degrees_of_freedom == lags - coefficient_count
 }
 
 test "the lags go up to two periods, if that's more than 24" {
@@ -37,7 +38,7 @@ test "the lags go up to two periods, if that's more than 24" {
     (13, 600, 26),
     (Int.max_value(), 600, 120),
   )
-  checks = check_noise(noise(seed: 1, size), terms: 2, period)
+  checks = check_noise(noise(seed: 1, size), coefficient_count: 2, period)
   expect checks.autocorrelations.size == lags and checks.degrees_of_freedom == lags - 2
 }
 
@@ -56,14 +57,14 @@ fn plain_statistic(values: [F64], lags: Size) -> F64 {
   size * (size + 2.0) * total
 }
 
-// Ten lags less three terms leave seven degrees of freedom, whose 5% point is 14.06714.
+// Ten lags less three coefficients leave seven degrees of freedom, whose 5% point is 14.06714.
 test "a growing pattern fails once the statistic passes the tables' 5% point" {
   shocks = noise(seed: 1, size: 50)
   var just_under = 0, just_over = 0
   for step in 0..1000 {
     values = List.filled_by(50, at => shocks[at] + F64(at % 2 * step) / 500.0)
     statistic = plain_statistic(values, lags: 10)
-    checks = check_noise(values, terms: 3)
+    checks = check_noise(values, coefficient_count: 3)
     expect checks.statistic.is_near(statistic, 1e-9)
     expect checks.looks_like_noise == (statistic <= 14.06714)
     just_under += Int(13.9 < statistic <= 14.06714)
@@ -84,12 +85,15 @@ test "noise seldom fails" {
 }
 
 test "a pattern that repeats every twelve values is noticed" {
-  checks = check_noise(arma(seed: 1, size: 200, ar: [], ma: List.filled(11, 0.0) + [0.8]), terms: 2)
+  checks = check_noise(
+    arma(seed: 1, size: 200, ar: [], ma: List.filled(11, 0.0) + [0.8]),
+    coefficient_count: 2,
+  )
   expect not checks.looks_like_noise and checks.degrees_of_freedom == 22
   expect checks.autocorrelations[11] > checks.bound
 }
 
-expect check_noise([0.0; 10], terms: 0).p_value == 1.0
+expect check_noise([0.0; 10], coefficient_count: 0).p_value == 1.0
 
 test "an error is wild once it's over ten times the median size, in any units" {
   (others, median) = each(([1.0, -2.0, 3.0, -9.0][..], 3.0), ([1.0, -2.0, 3.0, -4.0, 9.0][..], 3.5))
