@@ -106,7 +106,7 @@ pub fn build(
     any steady_on_chosen_scale(_, _, _, _) returned Steadied { series: steady, .. } {
       steady.scale == result.model.scale
         and (steady.is_constant()
-          or not search.is_walled_off(result.history, result.model.order)
+          or not search.are_larger_neighbors_refused(result.history, result.model.order)
           or search.has_tried_small_orders(result.history, steady, limits))
     }
   }

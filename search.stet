@@ -68,7 +68,7 @@ pub fn search(series: Differenced, limits: Limits) -> Search fails Problem {
   }
 
   claim if succeeds and not series.is_constant() {
-    if is_walled_off(result.history, result.best.order)
+    if are_larger_neighbors_refused(result.history, result.best.order)
         and not result.best.check_residuals().looks_like_noise {
       has_tried_small_orders(result.history, series, limits)
     }
@@ -188,7 +188,8 @@ fn neighborhood(p: Size, q: Size) -> List<(Int, Int)> {
 // the end of a walk, when the history has just those neighbors of the best order that are allowed.
 fn Search.is_hemmed_in(self) -> Bool {
   claim result
-    == (is_walled_off(@history, @best.order) and not @best.check_residuals().looks_like_noise)
+    == (are_larger_neighbors_refused(@history, @best.order)
+      and not @best.check_residuals().looks_like_noise)
 
   Order { p, q, .. } = @best.order
   above = with_season_of(@best.order, [(p + 1, q), (p, q + 1), (p + 1, q + 1)])
@@ -311,7 +312,7 @@ spec fn cell_of(order: Order, limits: Limits) -> Int {
 
 // The claims are written in these terms.
 
-pub spec fn order_count(limits: Limits) -> Int {
+spec fn order_count(limits: Limits) -> Int {
   (limits.max_p + 1) * (limits.max_q + 1) * (limits.max_seasonal_p + 1)
     * (limits.max_seasonal_q + 1)
 }
@@ -414,7 +415,7 @@ spec fn has_tried_long_lags(
 }
 
 // Some of the order's three larger neighbors were tried, and every one of those was refused.
-pub spec fn is_walled_off(history: [Attempt], center: Order) -> Bool {
+pub spec fn are_larger_neighbors_refused(history: [Attempt], center: Order) -> Bool {
   (any attempt in history { is_just_above(attempt.order, center) }) and every attempt in history {
     if is_just_above(attempt.order, center) { attempt.outcome is not :scored(_) }
   }

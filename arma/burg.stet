@@ -5,9 +5,8 @@ import ../period { Period }
 // A perfect cycle has a partial autocorrelation of 1 or -1, where there's no likelihood.
 const largest_partial = 0.999999
 
-// Returns the partial autocorrelations at lags of 1 to `count` periods, of values whose mean is
-// about
-// 0.
+// Returns the partial autocorrelations at lags of 1 to `count` periods. The values have to have a
+// mean of about 0.
 pub fn partial_autocorrelations(values: [F64], count: Size, period: Period = 1) -> List<F64> {
   require count * period < values.size
 

@@ -150,7 +150,7 @@ fn aicc(log_likelihood: F64, parameter_count: Int, size: Size) -> F64 {
   2.0 * parameters * F64(size) / (F64(size) - parameters - 1.0) - 2.0 * log_likelihood
 }
 
-pub spec fn has_order(partials: Partials, order: Order) -> Bool {
+spec fn has_order(partials: Partials, order: Order) -> Bool {
   partials.ar.size == order.p
     and partials.ma.size == order.q
     and partials.seasonal_ar.size == order.seasonal_p
