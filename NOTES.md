@@ -50,9 +50,12 @@
   those in P and Q.
 - Then it tries the longest pure autoregression and moving average that the limits allow, up to 12
   lags, with the best order's P and Q. It moves on from there if one is better, by any neighbor.
-- A search that's then hemmed in looks further, as README.md says, with the P and Q that were best
-  at that point. Its new fits go at the end of the history, by rising p and then rising q, and it
-  moves on by any neighbor. If one overflows, the series is refused, as for any fit.
+- The search is then hemmed in if its best order's errors don't look like noise, and each of (p + 1, q),
+  (p, q + 1) and (p + 1, q + 1), with its P and Q, was unstable or didn't converge. Only those that my
+  limits and the series' length allow count, and there has to be one.
+- A search that's hemmed in looks further, once at most. It tries every allowed order with p + q of 5
+  or less and that same P and Q, by rising p and then rising q, at the end of the history. It moves on
+  from the best by any neighbor. If one overflows, the series is refused, as for any fit.
 - A fit that hasn't converged after 500 iterations, or that rounding stalls on a steep slope, is
   recorded as not converged, and isn't chosen.
 - A series that's constant after differencing, apart from rounding, is an exact fit. Its AICc is
